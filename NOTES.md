@@ -1,0 +1,16 @@
+# Notes
+
+## Open questions about the spec
+- **What is "enough evidence"?** Taken as the number of times that anything followed the context. The caller gives the minimum with each lookup, and it's 1 by default.
+- **What unit is the size budget in?** Taken as entries, where an entry is one symbol's count after one context. Bytes would depend on what a symbol holds.
+- **Can tries with different context lengths be merged?** Taken as yes. The one that's merged into keeps its length.
+- **Does "never added" cover a sequence that was added and has since been removed?** Taken as yes. A sequence can be removed as many times as it was added.
+
+## Rules that must always hold
+1. A count is the number of times that the symbol came right after the context inside one of the sequences that I added and haven't removed. No context runs across two sequences.
+2. Removing a sequence exactly undoes adding it, whatever else I did in between.
+3. Removing a sequence that isn't held is refused and changes nothing, even if all its pieces occur in other sequences.
+4. A longer context never has a higher count for a symbol than its shorter ending does, even in a pruned copy.
+5. A lookup answers from the longest ending of my history that has enough evidence, with that ending's followers and their counts.
+6. Merging gives what I'd have got by adding the other trie's sequences myself.
+7. A pruned copy fits its budget, and every count in it is a true one.
