@@ -1,0 +1,25 @@
+import context_counts { Counts }
+import ./model { Model, Screen, all_contexts }
+
+pub fn words(line: Str) -> List<Text> { line.words().map(word => Text(word)) }
+
+pub fn of_lines(max_context: Size, lines: [Str]) -> Counts<Text> {
+  var counts = Counts<Text>.new(max_context)
+  for line in lines { counts.add(words(line)) }
+  counts
+}
+
+// A new trie that has been given just the model's sequences.
+pub fn of_model(model: Model) -> Counts<Screen> {
+  var counts = Counts<Screen>.new(model.max_context)
+  for sequence in model.sequences { counts.add(sequence) }
+  counts
+}
+
+pub fn expect_same_counts(counts: Counts<Screen>, model: Model) {
+  for context in all_contexts(model.max_context + 1) {
+    for screen in Screen.all {
+      expect counts.count(context, screen) == model.count(context, screen)
+    }
+  }
+}

@@ -1,0 +1,33 @@
+// A slow and obvious version of the package, written from the spec. It calls none of the real code.
+
+// With only three symbols, generated sequences often overlap. A variant has no order, so this also
+// shows that a symbol doesn't need one.
+pub type Screen = home | search | cart
+pub type Sequence = List<Screen> where it.size <= 8
+pub type Sequences = List<Sequence> where it.size <= 8
+pub type MaxContext = Int where 0 <= it <= 3
+
+pub data Model { max_context: Int, sequences: List<Sequence> = [] }
+
+pub fn Model.count(self, context: [Screen], symbol: Screen) -> Int {
+  if context.size > @max_context { return 0 }
+  var count = 0
+  for sequence in @sequences {
+    for at in context.size..sequence.size {
+      if sequence[at] == symbol and sequence[at - context.size..at] == context { count += 1 }
+    }
+  }
+
+  count
+}
+
+// Every list of up to max_size screens, shortest first.
+pub fn all_contexts(max_size: Int) -> List<List<Screen>> {
+  var contexts: List<List<Screen>> = [[]], at = 0
+  while contexts[at].size < max_size {
+    for screen in Screen.all { contexts.push(contexts[at] + [screen]) }
+    at += 1
+  }
+
+  contexts
+}

@@ -1,0 +1,31 @@
+// A bag of paths, which are lists of symbols. Paths that start the same way share their nodes, so
+// the bag can say at once how many start with a given prefix, and how those go on.
+
+// A node stands for the prefix that leads to it. `ended` counts the paths that stop there, and
+// `continued` those that go on to a child.
+pub type Node<Symbol: Key + Owned + Copy> {
+  pub readonly ended: Int = 0,
+  pub readonly continued: Int = 0,
+  pub readonly children: Map<Symbol, Node<Symbol>> = Map(),
+}
+
+pub fn Node.new() -> Node<Symbol> { Node {} }
+
+// The number of paths that reach this node.
+pub fn Node.count(self) -> Int { @ended + @continued }
+
+// Returns the node for a prefix, or none if no path starts with it.
+pub fn Node.find(self, prefix: [Symbol]) -> read Node<Symbol>? {
+  if prefix.is_empty() { return self }
+  (try @children.get(prefix[0])).find(prefix[1..])
+}
+
+pub fn Node.add(edit self, path: [Symbol]) {
+  if path.is_empty() {
+    @ended += 1
+    return
+  }
+
+  @continued += 1
+  @children.get_or_insert(path[0], Node.new()).add(path[1..])
+}
