@@ -7,19 +7,46 @@ import ./trie { Node }
 // Counts what followed every context of up to max_context symbols, in the sequences that it holds.
 pub type Counts<Symbol: Key + Owned + Copy> {
   pub readonly max_context: Size,
+  // How many times each sequence is held. The counts alone can't say whether a sequence was added,
+  // since all its pieces may have come from others.
+  sequences: Map<List<Symbol>, Int>,
   // Each position of each sequence starts one window, of a longest context and its follower. So the
   // windows that start with a context and a symbol are the places where that symbol followed it.
   windows: Node<Symbol>,
 }
 
+// Two are equal if they have the same max_context and hold the same sequences, in any order.
+Counts is Equal
+
+// The sequence to remove was never added, or has already been removed as often as it was added.
+pub data NotAdded {}
+
+NotAdded is Shown {
+  fn text(self) -> Text {
+    "can't remove a sequence that wasn't added, or was already removed"
+  }
+}
+
 pub fn Counts.new(max_context: Size) -> Counts<Symbol> {
-  Counts { max_context, windows: Node.new() }
+  Counts { max_context, sequences: Map(), windows: Node.new() }
 }
 
 // Counts each symbol of a sequence as a follower of the contexts that end just before it.
 pub fn Counts.add(edit self, sequence: [Symbol]) {
+  @sequences.increment(sequence)
   for start in 0..sequence.size { @windows.add(window(sequence, start, @max_context)) }
 }
+
+// Undoes one add of this sequence. If it isn't held, this fails and changes nothing.
+pub fn Counts.remove(edit self, sequence: [Symbol]) fails NotAdded {
+  edit held = @sequences.get(sequence) else fail NotAdded {}
+  held -= 1
+  if held == 0 { @sequences.swap_remove(sequence) }
+  for start in 0..sequence.size { @windows.remove(window(sequence, start, @max_context)) }
+}
+
+// How many times this whole sequence has been added and not removed.
+pub fn Counts.times_held(self, sequence: [Symbol]) -> Int { @sequences.get(sequence) else 0 }
 
 // How often the symbol came right after exactly this context, with no falling back. It's 0 for a
 // context that's longer than max_context.

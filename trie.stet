@@ -29,3 +29,17 @@ pub fn Node.add(edit self, path: [Symbol]) {
   @continued += 1
   @children.get_or_insert(path[0], Node.new()).add(path[1..])
 }
+
+// Removes a path that the bag holds. A node that no path reaches any more is dropped, so that the
+// bag is the same as one that never had the path.
+pub fn Node.remove(edit self, path: [Symbol]) {
+  if path.is_empty() {
+    @ended -= 1
+    return
+  }
+
+  @continued -= 1
+  edit child = @children[path[0]]
+  child.remove(path[1..])
+  if child.count() == 0 { @children.swap_remove(path[0]) }
+}

@@ -1,0 +1,60 @@
+import context_counts { Counts, NotAdded }
+import ./helpers { expect_same_counts, of_lines, of_model, words }
+import ./model { MaxContext, Model, Screen, Sequence }
+
+test "removing an earlier sequence leaves what the later ones would have made" {
+  var counts = of_lines(2, ["a b c", "a b d", "b c"])
+  counts.remove(words("a b c"))
+  expect counts == of_lines(2, ["b c", "a b d"])
+  expect counts != of_lines(2, ["a b d"])
+}
+
+test "a sequence can be removed as often as it was added" {
+  line = each("a b", "")
+  var counts = of_lines(1, [line, line])
+  expect counts.times_held(words(line)) == 2
+  counts.remove(words(line))
+  counts.remove(words(line))
+  expect counts.remove(words(line)) fails NotAdded {}
+  expect counts == Counts<Text>.new(1)
+}
+
+test "a sequence is refused even if all its pieces were added" {
+  var counts = of_lines(1, ["a b a c a"])
+
+  // The first of these has exactly the same counts as the one that was added.
+  line = each("a c a b a", "a b a", "a c a", "a", "")
+  expect counts.remove(words(line)) fails NotAdded {}
+  expect counts == of_lines(1, ["a b a c a"])
+}
+
+type Step = add(Sequence) | remove(Sequence) | add_again(u8) | remove_held(u8)
+type Steps = List<Step> where it.size <= 24
+
+test "adds and removals in any order agree with the model" (max_context: MaxContext, steps: Steps) {
+  var counts = Counts<Screen>.new(max_context), model = Model { max_context }
+  for step in steps {
+    sequence = match step {
+      :add(given) | :remove(given) => given
+      :add_again(pick) | :remove_held(pick) => {
+        if model.sequences.is_empty() { continue }
+        copy model.sequences[Int(pick) % model.sequences.size]
+      }
+    }
+
+    if step is :add(_) | :add_again(_) {
+      counts.add(sequence)
+      model.sequences.push(sequence)
+    } else if model.sequences.find(sequence) is some(at) {
+      counts.remove(sequence)
+      model.sequences.remove(at)
+    } else {
+      expect counts.remove(sequence) fails NotAdded {}
+    }
+
+    expect counts.times_held(sequence) == model.sequences.count(held => held == sequence)
+    expect counts == of_model(model)
+  }
+
+  expect_same_counts(counts, model)
+}
