@@ -2,7 +2,10 @@
 
 pub module
 
+import ./prediction
 import ./trie { Node }
+
+pub type Prediction<Symbol: Key + Owned + Copy> = prediction.Prediction<Symbol>
 
 // Counts what followed every context of up to max_context symbols, in the sequences that it holds.
 pub type Counts<Symbol: Key + Owned + Copy> {
@@ -52,8 +55,15 @@ pub fn Counts.times_held(self, sequence: [Symbol]) -> Int { @sequences.get(seque
 // context that's longer than max_context.
 pub fn Counts.count(self, context: [Symbol], symbol: Symbol) -> Int {
   node = @windows.find(context) else return 0
-  follower = node.children.get(symbol) else return 0
-  follower.count()
+  node.child_count(symbol)
+}
+
+// Finds the longest ending of the history that something has followed at least min_evidence times.
+// The history is oldest first, and its shortest ending is the empty one, which every symbol
+// follows. Returns none if even that has too little evidence. An ending with no followers is never
+// used.
+pub fn Counts.lookup(self, history: [Symbol], min_evidence: Int = 1) -> Prediction<Symbol>? {
+  prediction.lookup(@windows, @max_context, history, min_evidence)
 }
 
 // A window is cut short at the end of its sequence, so that no context runs into the next one.

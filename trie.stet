@@ -14,6 +14,11 @@ pub fn Node.new() -> Node<Symbol> { Node {} }
 // The number of paths that reach this node.
 pub fn Node.count(self) -> Int { @ended + @continued }
 
+// The number of paths that go on from this node with the given symbol.
+pub fn Node.child_count(self, symbol: Symbol) -> Int {
+  if @children.get(symbol) is some(child) { child.count() } else { 0 }
+}
+
 // Returns the node for a prefix, or none if no path starts with it.
 pub fn Node.find(self, prefix: [Symbol]) -> read Node<Symbol>? {
   if prefix.is_empty() { return self }

@@ -1,5 +1,5 @@
-import context_counts { Counts }
-import ./model { Model, Screen, all_contexts }
+import context_counts { Counts, Prediction }
+import ./model { Answer, Model, Screen, all_contexts }
 
 pub fn words(line: Str) -> List<Text> { line.words().map(word => Text(word)) }
 
@@ -22,4 +22,9 @@ pub fn expect_same_counts(counts: Counts<Screen>, model: Model) {
       expect counts.count(context, screen) == model.count(context, screen)
     }
   }
+}
+
+pub fn answer_of(found: Prediction<Screen>?) -> Answer? {
+  next = try found
+  Answer { context_size: next.context_size, evidence: next.evidence(), followers: next.followers() }
 }

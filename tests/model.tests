@@ -21,6 +21,23 @@ pub fn Model.count(self, context: [Screen], symbol: Screen) -> Int {
   count
 }
 
+pub data Answer { context_size: Int, evidence: Int, followers: Map<Screen, Int> }
+
+pub fn Model.lookup(self, history: [Screen], min_evidence: Int) -> Answer? {
+  for start in 0..=history.size {
+    context = history[start..]
+    followers = Map
+      .of(Screen.all, screen => (screen, @count(context, screen)))
+      .filter((_, count) => count > 0)
+    evidence = followers.values().sum()
+    if evidence >= min_evidence and not followers.is_empty() {
+      return Answer { context_size: context.size, evidence, followers }
+    }
+  }
+
+  none
+}
+
 // Every list of up to max_size screens, shortest first.
 pub fn all_contexts(max_size: Int) -> List<List<Screen>> {
   var contexts: List<List<Screen>> = [[]], at = 0
