@@ -6,6 +6,7 @@ import ./prediction
 import ./trie { Node }
 
 pub type Prediction<Symbol: Key + Owned + Copy> = prediction.Prediction<Symbol>
+pub type Follower<Symbol: Owned> = prediction.Follower<Symbol>
 
 // Counts what followed every context of up to max_context symbols, in the sequences that it holds.
 pub type Counts<Symbol: Key + Owned + Copy> {

@@ -38,3 +38,61 @@ pub fn Prediction.followers(self) -> Map<Symbol, Int> {
   for symbol, child in @node.children { counts[symbol] = child.count() }
   counts
 }
+
+pub data Follower<Symbol: Owned> { symbol: Symbol, count: Int }
+
+// Up to `limit` followers, commonest first. Of two with the same count, the smaller symbol is
+// first.
+pub fn Prediction.best<Symbol: Key + Owned + Copy + Ordered>(
+  self,
+  limit: Size,
+) -> List<Follower<Symbol>> {
+  @best_with(limit, (a, b) => a < b)
+}
+
+// The same for symbols that have no order, such as a variant's cases. Ties go to the smaller key,
+// so give each symbol a different one, or the result may depend on the order of past changes.
+pub fn Prediction.best_by<Symbol: Key + Owned + Copy, K: Ordered>(
+  self,
+  limit: Size,
+  key: fn(Symbol) -> K,
+) -> List<Follower<Symbol>> {
+  @best_with(limit, (a, b) => key(a) < key(b))
+}
+
+fn Prediction.best_with(
+  self,
+  limit: Size,
+  before: fn(Symbol, Symbol) -> Bool,
+) -> List<Follower<Symbol>> {
+  children = @node.children
+
+  // The empty context is followed by the whole vocabulary, so this avoids sorting or copying it.
+  // The heap has the positions of the best children so far, with the worst of them on top.
+  var kept = Heap<Int>()
+  for at in 0..children.size {
+    if kept.size < limit {
+      kept.push(at, (a, b) => outranks(children, b, a, before))
+    } else if kept.peek() is some(worst) and outranks(children, at, worst, before) {
+      kept.replace_first(at, (a, b) => outranks(children, b, a, before))
+    }
+  }
+
+  var positions = kept.into_list()
+  positions.sort_with((a, b) => outranks(children, a, b, before))
+  positions.map(at => Follower {
+    symbol: children.key_at(at),
+    count: children.value_at(at).count(),
+  })
+}
+
+// Whether the child at position a is a better suggestion than the one at position b.
+fn outranks<Symbol: Key + Owned + Copy>(
+  children: Map<Symbol, Node<Symbol>>,
+  a: Int,
+  b: Int,
+  before: fn(Symbol, Symbol) -> Bool,
+) -> Bool {
+  lead = children.value_at(a).count() - children.value_at(b).count()
+  if lead != 0 { lead > 0 } else { before(children.key_at(a), children.key_at(b)) }
+}

@@ -1,0 +1,42 @@
+import context_counts { Counts, Follower }
+import ./helpers { of_lines, words }
+import ./model { Screen }
+
+fn best_words(counts: Counts<Text>, limit: Size) -> Text {
+  next = counts.lookup([]) else panic("no answer")
+  next.best(limit).map(follower => "{follower.symbol}={follower.count}").join(" ")
+}
+
+test "the best followers are the commonest, and then the smallest" {
+  counts = of_lines(1, ["d c c b b b a"])
+  expect best_words(counts, 0) == ""
+  expect best_words(counts, 3) == "b=3 c=2 a=1"
+  expect best_words(counts, 1 << 56) == "b=3 c=2 a=1 d=1"
+}
+
+test "a removed sequence leaves no trace in how ties are ranked" {
+  var counts = of_lines(1, ["z y", "x y z"])
+  counts.remove(words("z y"))
+  expect best_words(counts, 2) == "x=1 y=1"
+}
+
+test "symbols with no order are ranked by a key" {
+  var counts = Counts<Screen>.new(0)
+  counts.add([:search, :home, :cart, :search])
+  next = counts.lookup([]) else panic("no answer")
+  expect next.best_by(2, screen => screen.name).map(f => f.symbol) == [:search, :cart]
+  expect next.best_by(2, screen => Int(screen)).map(f => f.symbol) == [:search, :home]
+}
+
+type Small = Int where 0 <= it < 16
+
+test "the best followers are the start of a full sort" (sequence: List<Small>, limit: Small) {
+  var counts = Counts<Small>.new(0)
+  counts.add(sequence)
+  next = counts.lookup([]) else return
+  ranked = Set.of(sequence)
+    .keys()
+    .map(symbol => Follower { symbol, count: sequence.count(other => other == symbol) })
+    .sorted_by(follower => (-follower.count, follower.symbol))
+  expect next.best(limit) == ranked.first_items(limit)
+}
