@@ -11,6 +11,8 @@ pub type Follower<Symbol: Owned> = prediction.Follower<Symbol>
 // Counts what followed every context of up to max_context symbols, in the sequences that it holds.
 pub type Counts<Symbol: Key + Owned + Copy> {
   pub readonly max_context: Size,
+  // The number of sequences that are held, counting repeats.
+  pub readonly sequence_count: Int,
   // How many times each sequence is held. The counts alone can't say whether a sequence was added,
   // since all its pieces may have come from others.
   sequences: Map<List<Symbol>, Int>,
@@ -31,14 +33,42 @@ NotAdded is Shown {
   }
 }
 
+// The number of sequences or of symbols wouldn't fit in an Int. Only merges can get near that, as
+// when two tries are merged into each other again and again.
+pub data Overflow {}
+
+Overflow is Shown {
+  fn text(self) -> Text { "the counts would be too large for an Int" }
+}
+
 pub fn Counts.new(max_context: Size) -> Counts<Symbol> {
-  Counts { max_context, sequences: Map(), windows: Node.new() }
+  Counts { max_context, sequence_count: 0, sequences: Map(), windows: Node.new() }
 }
 
 // Counts each symbol of a sequence as a follower of the contexts that end just before it.
-pub fn Counts.add(edit self, sequence: [Symbol]) {
-  @sequences.increment(sequence)
-  for start in 0..sequence.size { @windows.add(window(sequence, start, @max_context)) }
+pub fn Counts.add(edit self, sequence: [Symbol]) fails Overflow {
+  if not @has_room(1, sequence.size) { fail Overflow {} }
+  @add_times(sequence, 1)
+}
+
+// Adds every sequence that the other trie holds, so each can be removed from this one later.
+// They're counted up to this trie's max_context, whatever the other's is. A failure changes
+// nothing.
+pub fn Counts.merge(edit self, other: Counts<Symbol>) fails Overflow {
+  if not @has_room(other.sequence_count, other.symbol_count()) { fail Overflow {} }
+  for sequence, times in other.sequences { @add_times(sequence, times) }
+}
+
+// No count is larger than both of these totals, so if they fit, they all do.
+fn Counts.has_room(self, more_sequences: Int, more_symbols: Int) -> Bool {
+  @sequence_count.checked_add(more_sequences) is not none
+    and @symbol_count().checked_add(more_symbols) is not none
+}
+
+fn Counts.add_times(edit self, sequence: [Symbol], times: Int) {
+  @sequence_count += times
+  @sequences.get_or_insert(sequence, 0) += times
+  for start in 0..sequence.size { @windows.add(window(sequence, start, @max_context), times) }
 }
 
 // Undoes one add of this sequence. If it isn't held, this fails and changes nothing.
@@ -46,11 +76,15 @@ pub fn Counts.remove(edit self, sequence: [Symbol]) fails NotAdded {
   edit held = @sequences.get(sequence) else fail NotAdded {}
   held -= 1
   if held == 0 { @sequences.swap_remove(sequence) }
+  @sequence_count -= 1
   for start in 0..sequence.size { @windows.remove(window(sequence, start, @max_context)) }
 }
 
 // How many times this whole sequence has been added and not removed.
 pub fn Counts.times_held(self, sequence: [Symbol]) -> Int { @sequences.get(sequence) else 0 }
+
+// The number of symbols in all the sequences that are held, counting repeats.
+pub fn Counts.symbol_count(self) -> Int { @windows.count() }
 
 // How often the symbol came right after exactly this context, with no falling back. It's 0 for a
 // context that's longer than max_context.

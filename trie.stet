@@ -25,14 +25,15 @@ pub fn Node.find(self, prefix: [Symbol]) -> read Node<Symbol>? {
   (try @children.get(prefix[0])).find(prefix[1..])
 }
 
-pub fn Node.add(edit self, path: [Symbol]) {
+// Adds a path, the given number of times.
+pub fn Node.add(edit self, path: [Symbol], times: Int) {
   if path.is_empty() {
-    @ended += 1
+    @ended += times
     return
   }
 
-  @continued += 1
-  @children.get_or_insert(path[0], Node.new()).add(path[1..])
+  @continued += times
+  @children.get_or_insert(path[0], Node.new()).add(path[1..], times)
 }
 
 // Removes a path that the bag holds. A node that no path reaches any more is dropped, so that the

@@ -17,6 +17,8 @@ pub fn of_model(model: Model) -> Counts<Screen> {
 }
 
 pub fn expect_same_counts(counts: Counts<Screen>, model: Model) {
+  expect counts.sequence_count == model.sequences.size
+  expect counts.symbol_count() == model.sequences.sum(sequence => sequence.size)
   for context in all_contexts(model.max_context + 1) {
     for screen in Screen.all {
       expect counts.count(context, screen) == model.count(context, screen)
