@@ -89,8 +89,7 @@ pub fn Counts.symbol_count(self) -> Int { @windows.count() }
 // How often the symbol came right after exactly this context, with no falling back. It's 0 for a
 // context that's longer than max_context.
 pub fn Counts.count(self, context: [Symbol], symbol: Symbol) -> Int {
-  node = @windows.find(context) else return 0
-  node.child_count(symbol)
+  @windows.count_after(context, symbol)
 }
 
 // Finds the longest ending of the history that something has followed at least min_evidence times.
@@ -100,6 +99,53 @@ pub fn Counts.count(self, context: [Symbol], symbol: Symbol) -> Int {
 pub fn Counts.lookup(self, history: [Symbol], min_evidence: Int = 1) -> Prediction<Symbol>? {
   prediction.lookup(@windows, @max_context, history, min_evidence)
 }
+
+// The number of entries, where an entry is one symbol's count after one context. It visits them
+// all.
+pub fn Counts.entry_count(self) -> Int { @windows.descendant_count() }
+
+// Returns a read-only copy of the max_entries entries with the highest counts. Among equal counts
+// it prefers the shorter context, and then the smaller symbols, compared from the oldest.
+pub fn Counts.pruned<Symbol: Key + Owned + Copy + Ordered>(
+  self,
+  max_entries: Size,
+) -> Pruned<Symbol> {
+  Pruned { max_context: @max_context, windows: @windows.pruned(max_entries, (a, b) => a < b) }
+}
+
+// The same for symbols that have no order, such as a variant's cases. Ties go to the smaller keys,
+// so give each symbol a different one, or the copy may depend on the order of past changes.
+pub fn Counts.pruned_by<Symbol: Key + Owned + Copy, K: Ordered>(
+  self,
+  max_entries: Size,
+  key: fn(Symbol) -> K,
+) -> Pruned<Symbol> {
+  windows = @windows.pruned(max_entries, (a, b) => key(a) < key(b))
+  Pruned { max_context: @max_context, windows }
+}
+
+// A read-only copy of a trie's commonest entries. It doesn't hold the sequences, and later changes
+// to the trie don't reach it.
+pub type Pruned<Symbol: Key + Owned + Copy> {
+  pub readonly max_context: Size,
+  windows: Node<Symbol>,
+}
+
+Pruned is Equal
+
+// The trie's count when the copy was made, or 0 if that entry was dropped.
+pub fn Pruned.count(self, context: [Symbol], symbol: Symbol) -> Int {
+  @windows.count_after(context, symbol)
+}
+
+// Like Counts.lookup, but it also falls back from an ending whose followers were all dropped. The
+// evidence still includes dropped followers, so pruning doesn't make the others look likelier.
+pub fn Pruned.lookup(self, history: [Symbol], min_evidence: Int = 1) -> Prediction<Symbol>? {
+  prediction.lookup(@windows, @max_context, history, min_evidence)
+}
+
+// The number of entries that were kept. It visits them all.
+pub fn Pruned.entry_count(self) -> Int { @windows.descendant_count() }
 
 // A window is cut short at the end of its sequence, so that no context runs into the next one.
 fn window<Symbol>(sequence: [Symbol], start: Size, max_context: Size) -> [Symbol] {

@@ -1,6 +1,8 @@
 // A bag of paths, which are lists of symbols. Paths that start the same way share their nodes, so
 // the bag can say at once how many start with a given prefix, and how those go on.
 
+part pruning
+
 // A node stands for the prefix that leads to it. `ended` counts the paths that stop there, and
 // `continued` those that go on to a child.
 pub type Node<Symbol: Key + Owned + Copy> {
@@ -23,6 +25,11 @@ pub fn Node.child_count(self, symbol: Symbol) -> Int {
 pub fn Node.find(self, prefix: [Symbol]) -> read Node<Symbol>? {
   if prefix.is_empty() { return self }
   (try @children.get(prefix[0])).find(prefix[1..])
+}
+
+// The number of paths that start with a prefix and then the given symbol.
+pub fn Node.count_after(self, prefix: [Symbol], symbol: Symbol) -> Int {
+  if @find(prefix) is some(node) { node.child_count(symbol) } else { 0 }
 }
 
 // Adds a path, the given number of times.

@@ -38,6 +38,26 @@ pub fn Model.lookup(self, history: [Screen], min_evidence: Int) -> Answer? {
   none
 }
 
+pub data Entry { context: List<Screen>, symbol: Screen, count: Int }
+
+// Every count that isn't 0, in the order that pruning should keep them.
+pub fn Model.ranked_entries(self) -> List<Entry> {
+  all_contexts(@max_context)
+    .flat_map(context => Screen.all.map(symbol => Entry {
+      context,
+      symbol,
+      count: @count(context, symbol),
+    }))
+    .filter(entry => entry.count > 0)
+    .sorted_by(
+      entry => (
+        -entry.count,
+        entry.context.size,
+        (entry.context + [entry.symbol]).map(screen => Int(screen)),
+      )
+    )
+}
+
 // Every list of up to max_size screens, shortest first.
 pub fn all_contexts(max_size: Int) -> List<List<Screen>> {
   var contexts: List<List<Screen>> = [[]], at = 0

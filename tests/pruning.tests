@@ -1,0 +1,81 @@
+import ./helpers { answer_of, of_lines, of_model, words }
+import ./model { Answer, MaxContext, Model, Screen, Sequences, all_contexts }
+
+test "a pruned copy keeps the commonest entries, and the evidence of those it drops" {
+  small = of_lines(1, ["a b", "a b", "a c"]).pruned(3)
+  expect small.count([], "a") == 3 and small.count([], "b") == 2 and small.count([], "c") == 0
+  next = small.lookup(words("a"), 3) else panic("no answer")
+  expect next.context_size == 1 and next.evidence() == 3
+  expect next.followers() == Map.of_pairs([("b", 2)])
+}
+
+test "a lookup falls back from a context whose followers were all dropped" {
+  expect of_lines(1, ["a b", "a b", "a c"]).pruned(2).lookup(words("a"))?.context_size == 0
+}
+
+test "a budget can be 0, or more than there is" {
+  counts = of_lines(1, ["a b", "a b", "a c"])
+  expect counts.pruned(0).lookup([]) is none
+  expect counts.entry_count() == 5 and counts.pruned(each(5, 6, 1 << 56)).entry_count() == 5
+}
+
+test "a removed sequence leaves no trace in which ties are kept" {
+  var counts = of_lines(2, ["z y x", "w x y z"])
+  counts.remove(words("z y x"))
+  budget = each(0..10)
+  expect counts.pruned(budget) == of_lines(2, ["w x y z"]).pruned(budget)
+}
+
+test "later changes don't reach a pruned copy" {
+  var counts = of_lines(1, ["a b"])
+  small = counts.pruned(3)
+  counts.remove(words("a b"))
+  expect small.count(words("a"), "b") == 1 and counts.count(words("a"), "b") == 0
+}
+
+test "every budget is filled with the model's first entries" (
+  max_context: MaxContext,
+  sequences: Sequences,
+) {
+  model = Model { max_context, sequences }
+  counts = of_model(model)
+  entries = model.ranked_entries()
+  expect counts.entry_count() == entries.size
+  for budget in 0..=entries.size + 1 {
+    small = counts.pruned_by(budget, screen => Int(screen))
+    expect small.entry_count() == min(budget, entries.size)
+    for rank, entry in entries {
+      count = small.count(entry.context, entry.symbol)
+      expect count == if rank < budget { entry.count } else { 0 }
+      expect entry.context.is_empty() or count <= small.count(entry.context[1..], entry.symbol)
+    }
+  }
+}
+
+type Budget = Int where 0 <= it <= 30
+type MinEvidence = Int where 0 <= it <= 4
+
+test "a pruned lookup uses the longest ending that has evidence and a follower left" (
+  max_context: MaxContext,
+  sequences: Sequences,
+  budget: Budget,
+  min_evidence: MinEvidence,
+) {
+  model = Model { max_context, sequences }
+  entries = model.ranked_entries()
+  small = of_model(model).pruned_by(budget, screen => Int(screen))
+  for history in all_contexts(max_context + 1) {
+    var expected: Answer? = none
+    for context_size in 0..=history.size {
+      context = history.last_items(context_size)
+      evidence = entries.filter(entry => entry.context == context).sum(entry => entry.count)
+      kept = entries.first_items(budget).filter(entry => entry.context == context)
+      if evidence >= min_evidence and not kept.is_empty() {
+        followers = Map.of(kept, entry => (entry.symbol, entry.count))
+        expected = Answer { context_size, evidence, followers }
+      }
+    }
+
+    expect answer_of(small.lookup(history, min_evidence)) == expected
+  }
+}
