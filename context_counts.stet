@@ -2,8 +2,10 @@
 
 pub module
 
+import ./meaning { total_count, total_evidence }
 import ./prediction
 import ./trie { Node }
+import ./windowing
 
 pub type Prediction<Symbol: Key + Owned + Copy> = prediction.Prediction<Symbol>
 pub type Follower<Symbol: Owned> = prediction.Follower<Symbol>
@@ -16,10 +18,24 @@ pub type Counts<Symbol: Key + Owned + Copy> {
   // How many times each sequence is held. The counts alone can't say whether a sequence was added,
   // since all its pieces may have come from others.
   sequences: Map<List<Symbol>, Int>,
-  // Each position of each sequence starts one window, of a longest context and its follower. So the
-  // windows that start with a context and a symbol are the places where that symbol followed it.
   windows: Node<Symbol>,
 }
+  claim every _, times in @sequences { times > 0 }
+  claim @sequence_count == @sequences.values().sum()
+  // Every number in the trie is determined by the sequences that are held.
+  claim every path: List<Symbol> {
+    @windows.copies_of(path) == windowing.total_copies(@sequences, @max_context, path)
+  }
+  claim every context: List<Symbol> {
+    @windows.going_past(context)
+      == if context.size <= @max_context { total_evidence(@sequences, context) } else { 0 }
+  }
+  claim every context: List<Symbol> {
+    every symbol: Symbol {
+      @windows.going_on(context, symbol)
+        == if context.size <= @max_context { total_count(@sequences, context, symbol) } else { 0 }
+    }
+  }
 
 // Two are equal if they have the same max_context and hold the same sequences, in any order.
 Counts is Equal
@@ -66,9 +82,11 @@ fn Counts.has_room(self, more_sequences: Int, more_symbols: Int) -> Bool {
 }
 
 fn Counts.add_times(edit self, sequence: [Symbol], times: Int) {
+  proved require times > 0
+
   @sequence_count += times
   @sequences.get_or_insert(sequence, 0) += times
-  for start in 0..sequence.size { @windows.add(window(sequence, start, @max_context), times) }
+  windowing.add(edit @windows, sequence, @max_context, times)
 }
 
 // Undoes one add of this sequence. If it isn't held, this fails and changes nothing.
@@ -77,7 +95,7 @@ pub fn Counts.remove(edit self, sequence: [Symbol]) fails NotAdded {
   held -= 1
   if held == 0 { @sequences.swap_remove(sequence) }
   @sequence_count -= 1
-  for start in 0..sequence.size { @windows.remove(window(sequence, start, @max_context)) }
+  windowing.remove(edit @windows, sequence, @max_context)
 }
 
 // How many times this whole sequence has been added and not removed.
@@ -89,6 +107,9 @@ pub fn Counts.symbol_count(self) -> Int { @windows.count() }
 // How often the symbol came right after exactly this context, with no falling back. It's 0 for a
 // context that's longer than max_context.
 pub fn Counts.count(self, context: [Symbol], symbol: Symbol) -> Int {
+  claim result
+    == if context.size <= @max_context { total_count(@sequences, context, symbol) } else { 0 }
+
   @windows.count_after(context, symbol)
 }
 
@@ -146,8 +167,3 @@ pub fn Pruned.lookup(self, history: [Symbol], min_evidence: Int = 1) -> Predicti
 
 // The number of entries that were kept. It visits them all.
 pub fn Pruned.entry_count(self) -> Int { @windows.descendant_count() }
-
-// A window is cut short at the end of its sequence, so that no context runs into the next one.
-fn window<Symbol>(sequence: [Symbol], start: Size, max_context: Size) -> [Symbol] {
-  sequence[start..min(start + max_context + 1, sequence.size)]
-}

@@ -59,6 +59,8 @@ fn Node.copy_down_to(
   depth: Int,
   before: fn(Symbol, Symbol) -> Bool,
 ) -> Node<Symbol> {
+  claim result.ended == @ended and result.continued == @continued
+
   var candidates = List<Symbol>()
   for symbol, child in @children {
     if not cutoff.tier.outranks(Tier { count: child.count(), size: depth + 1 }) {
@@ -68,14 +70,42 @@ fn Node.copy_down_to(
 
   candidates.sort_with(before)
   var children = Map<Symbol, Node<Symbol>>()
+  spec var uncopied = SpecMap.of(@children)
   for symbol in candidates {
+    invariant every key, kept in children {
+      @children.get(key) is some(whole)
+        and kept.ended == whole.ended
+        and kept.continued == whole.continued
+    }
+
+    invariant every key: Symbol {
+      identical(uncopied.get(key), if children.has(key) { none } else { @children.get(key) })
+    }
+
+    invariant children.values().sum(kept => kept.ended + kept.continued)
+        + uncopied.entry_list().sum(entry => entry.value.ended + entry.value.continued)
+      <= @continued
+
     child = @children[symbol]
     if cutoff.tier == (Tier { count: child.count(), size: depth + 1 }) {
       if cutoff.room == 0 { continue }
       cutoff.room -= 1
     }
 
+    spec copied_before = children.values().sum(kept => kept.ended + kept.continued)
+    spec uncopied_before =
+      uncopied.entry_list().sum(entry => entry.value.ended + entry.value.continued)
+    spec moved = if children.has(symbol) { 0 } else { child.ended + child.continued }
     children[symbol] = child.copy_down_to(edit cutoff, depth + 1, before)
+    prove children.values().sum(kept => kept.ended + kept.continued) == copied_before + moved
+    proof map_sum_without(
+      uncopied.entry_list(),
+      symbol,
+      entry => entry.value.ended + entry.value.continued,
+    )
+    spec uncopied = uncopied.without(symbol)
+    prove uncopied.entry_list().sum(entry => entry.value.ended + entry.value.continued)
+      == uncopied_before - moved
   }
 
   Node { ended: @ended, continued: @continued, children }

@@ -10,6 +10,10 @@ pub type Node<Symbol: Key + Owned + Copy> {
   pub readonly continued: Int = 0,
   pub readonly children: Map<Symbol, Node<Symbol>> = Map(),
 }
+  claim @ended >= 0 and @continued >= 0
+  claim every _, child in @children { child.ended + child.continued > 0 }
+  // The two are equal, except where children have been pruned.
+  claim @continued >= @children.values().sum(child => child.ended + child.continued)
 
 pub fn Node.new() -> Node<Symbol> { Node {} }
 
@@ -23,29 +27,53 @@ pub fn Node.child_count(self, symbol: Symbol) -> Int {
 
 // Returns the node for a prefix, or none if no path starts with it.
 pub fn Node.find(self, prefix: [Symbol]) -> read Node<Symbol>? {
+  claim terminates
+  claim if result is some(node) {
+    node.continued == @going_past(prefix)
+      and every symbol: Symbol { node.going_on([], symbol) == @going_on(prefix, symbol) }
+  } else {
+    @going_past(prefix) == 0 and every symbol: Symbol { @going_on(prefix, symbol) == 0 }
+  }
+
   if prefix.is_empty() { return self }
   (try @children.get(prefix[0])).find(prefix[1..])
 }
 
 // The number of paths that start with a prefix and then the given symbol.
 pub fn Node.count_after(self, prefix: [Symbol], symbol: Symbol) -> Int {
+  claim result == @going_on(prefix, symbol)
+
   if @find(prefix) is some(node) { node.child_count(symbol) } else { 0 }
 }
 
 // Adds a path, the given number of times.
 pub fn Node.add(edit self, path: [Symbol], times: Int) {
+  proved require times > 0
+  decreases path.size
+  claim terminates
+  claim @ended + @continued == old @ended + old @continued + times
+  claim has_changed_by(old self, self, path, times)
+
   if path.is_empty() {
     @ended += times
     return
   }
 
   @continued += times
+
+  // allow(deep-input): the depth is at most the context length that the caller chose, plus one.
   @children.get_or_insert(path[0], Node.new()).add(path[1..], times)
 }
 
 // Removes a path that the bag holds. A node that no path reaches any more is dropped, so that the
 // bag is the same as one that never had the path.
 pub fn Node.remove(edit self, path: [Symbol]) {
+  proved require @copies_of(path) > 0
+  decreases path.size
+  claim terminates
+  claim @ended + @continued == old @ended + old @continued - 1
+  claim has_changed_by(old self, self, path, -1)
+
   if path.is_empty() {
     @ended -= 1
     return
@@ -55,4 +83,64 @@ pub fn Node.remove(edit self, path: [Symbol]) {
   edit child = @children[path[0]]
   child.remove(path[1..])
   if child.count() == 0 { @children.swap_remove(path[0]) }
+}
+
+// The claims above are written in terms of these definitions, which are never compiled.
+
+// The number of times that the bag holds exactly this path.
+pub spec fn Node.copies_of(self, path: [Symbol]) -> Int {
+  decreases path.size
+  claim 0 <= result <= @ended + @continued
+
+  if path.is_empty() { return @ended }
+  if @children.get(path[0]) is some(child) { child.copies_of(path[1..]) } else { 0 }
+}
+
+// The number of paths that start with a prefix and are longer than it.
+pub spec fn Node.going_past(self, prefix: [Symbol]) -> Int {
+  decreases prefix.size
+  claim 0 <= result <= @continued
+
+  if prefix.is_empty() { return @continued }
+  if @children.get(prefix[0]) is some(child) { child.going_past(prefix[1..]) } else { 0 }
+}
+
+// The number of paths that start with a prefix and then the given symbol.
+pub spec fn Node.going_on(self, prefix: [Symbol], symbol: Symbol) -> Int {
+  decreases prefix.size
+  claim 0 <= result <= @continued
+
+  child = @children.get(prefix.first() else symbol) else return 0
+  if prefix.is_empty() {
+    child.ended + child.continued
+  } else {
+    child.going_on(prefix[1..], symbol)
+  }
+}
+
+pub spec fn goes_past<Symbol: Key + Owned + Copy>(path: [Symbol], prefix: [Symbol]) -> Bool {
+  prefix.size < path.size and path[..prefix.size] == prefix
+}
+
+// Whether the only difference between two bags is `change` more copies of one path.
+pub spec fn has_changed_by<Symbol: Key + Owned + Copy>(
+  before: Node<Symbol>,
+  after: Node<Symbol>,
+  path: [Symbol],
+  change: Int,
+) -> Bool {
+  (every other: List<Symbol> {
+    after.copies_of(other) == before.copies_of(other) + (if other == path { change } else { 0 })
+  })
+    and (every prefix: List<Symbol> {
+      after.going_past(prefix)
+        == before.going_past(prefix) + (if goes_past(path, prefix) { change } else { 0 })
+    })
+    and every prefix: List<Symbol> {
+      every symbol: Symbol {
+        after.going_on(prefix, symbol)
+          == before.going_on(prefix, symbol)
+            + (if goes_past(path, prefix) and path[prefix.size] == symbol { change } else { 0 })
+      }
+    }
 }

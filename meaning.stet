@@ -1,0 +1,54 @@
+// What the counts mean, in the spec's own terms. Only claims use this, and it's never compiled.
+
+// Whether the context is at this position of the sequence, and a symbol comes after it.
+pub spec fn is_continued_at<Symbol: Key + Owned + Copy>(
+  sequence: [Symbol],
+  context: [Symbol],
+  at: Int,
+) -> Bool {
+  0 <= at and at + context.size < sequence.size and sequence[at..at + context.size] == context
+}
+
+// How often anything follows the context, where it starts before `end`.
+pub spec fn times_continued<Symbol: Key + Owned + Copy>(
+  sequence: [Symbol],
+  context: [Symbol],
+  end: Int,
+) -> Int {
+  claim result >= 0
+
+  if end <= 0 { return 0 }
+  times_continued(sequence, context, end - 1) + Int(is_continued_at(sequence, context, end - 1))
+}
+
+// How often the symbol follows the context, where it starts before `end`.
+pub spec fn times_followed<Symbol: Key + Owned + Copy>(
+  sequence: [Symbol],
+  context: [Symbol],
+  symbol: Symbol,
+  end: Int,
+) -> Int {
+  claim result >= 0
+
+  if end <= 0 { return 0 }
+  times_followed(sequence, context, symbol, end - 1) + Int(
+    is_continued_at(sequence, context, end - 1) and sequence[end - 1 + context.size] == symbol
+  )
+}
+
+// The same totals over many sequences, where `held` says how many times each is there.
+pub spec fn total_evidence<Symbol: Key + Owned + Copy>(
+  held: Map<List<Symbol>, Int>,
+  context: [Symbol],
+) -> Int {
+  held.entry_list().sum(entry => entry.value * times_continued(entry.key, context, entry.key.size))
+}
+
+pub spec fn total_count<Symbol: Key + Owned + Copy>(
+  held: Map<List<Symbol>, Int>,
+  context: [Symbol],
+  symbol: Symbol,
+) -> Int {
+  held.entry_list()
+    .sum(entry => entry.value * times_followed(entry.key, context, symbol, entry.key.size))
+}
