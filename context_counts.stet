@@ -58,11 +58,17 @@ Overflow is Shown {
 }
 
 pub fn Counts.new(max_context: Size) -> Counts<Symbol> {
+  claim result.max_context == max_context
+  claim every sequence: List<Symbol> { result.times_held(sequence) == 0 }
+
   Counts { max_context, sequence_count: 0, sequences: Map(), windows: Node.new() }
 }
 
 // Counts each symbol of a sequence as a follower of the contexts that end just before it.
 pub fn Counts.add(edit self, sequence: [Symbol]) fails Overflow {
+  claim fails == (old self).would_overflow(1, sequence.size)
+  claim if succeeds { holds_more(old self, self, sequence, 1) } else { identical(self, old self) }
+
   if not @has_room(1, sequence.size) { fail Overflow {} }
   @add_times(sequence, 1)
 }
@@ -71,6 +77,15 @@ pub fn Counts.add(edit self, sequence: [Symbol]) fails Overflow {
 // They're counted up to this trie's max_context, whatever the other's is. A failure changes
 // nothing.
 pub fn Counts.merge(edit self, other: Counts<Symbol>) fails Overflow {
+  claim fails == (old self).would_overflow(other.sequence_count, other.symbol_count())
+  claim if fails { identical(self, old self) }
+  claim @max_context == old @max_context
+  claim if succeeds {
+    every sequence: List<Symbol> {
+      @times_held(sequence) == (old self).times_held(sequence) + other.times_held(sequence)
+    }
+  }
+
   if not @has_room(other.sequence_count, other.symbol_count()) { fail Overflow {} }
   for sequence, times in other.sequences { @add_times(sequence, times) }
 }
@@ -83,6 +98,7 @@ fn Counts.has_room(self, more_sequences: Int, more_symbols: Int) -> Bool {
 
 fn Counts.add_times(edit self, sequence: [Symbol], times: Int) {
   proved require times > 0
+  claim holds_more(old self, self, sequence, times)
 
   @sequence_count += times
   @sequences.get_or_insert(sequence, 0) += times
@@ -91,6 +107,9 @@ fn Counts.add_times(edit self, sequence: [Symbol], times: Int) {
 
 // Undoes one add of this sequence. If it isn't held, this fails and changes nothing.
 pub fn Counts.remove(edit self, sequence: [Symbol]) fails NotAdded {
+  claim fails == ((old self).times_held(sequence) == 0)
+  claim if succeeds { holds_more(old self, self, sequence, -1) } else { identical(self, old self) }
+
   edit held = @sequences.get(sequence) else fail NotAdded {}
   held -= 1
   if held == 0 { @sequences.swap_remove(sequence) }
@@ -167,3 +186,62 @@ pub fn Pruned.lookup(self, history: [Symbol], min_evidence: Int = 1) -> Predicti
 
 // The number of entries that were kept. It visits them all.
 pub fn Pruned.entry_count(self) -> Int { @windows.descendant_count() }
+
+// The claims above are written in terms of these definitions, which are never compiled.
+
+// Whether the only change is that one sequence is held `change` more times.
+spec fn holds_more<Symbol: Key + Owned + Copy>(
+  before: Counts<Symbol>,
+  after: Counts<Symbol>,
+  sequence: [Symbol],
+  change: Int,
+) -> Bool {
+  after.max_context == before.max_context and every other: List<Symbol> {
+    after.times_held(other)
+      == before.times_held(other) + (if other == sequence { change } else { 0 })
+  }
+}
+
+spec fn Counts.would_overflow(self, more_sequences: Int, more_symbols: Int) -> Bool {
+  max(@sequence_count + more_sequences, @windows.ended + @windows.continued + more_symbols)
+    >= 1 << 63
+}
+
+// Tries that hold the same sequences have the same counts and evidence, however they came to hold
+// them. So a removal undoes an add, whatever happened in between, and a merge is as good as adding.
+pub proof fn history_is_forgotten<Symbol: Key + Owned + Copy>(
+  a: Counts<Symbol>,
+  b: Counts<Symbol>,
+  context: [Symbol],
+  symbol: Symbol,
+) {
+  require a.max_context == b.max_context
+  require every sequence: List<Symbol> { a.times_held(sequence) == b.times_held(sequence) }
+  claim a.count(context, symbol) == b.count(context, symbol)
+  claim a.windows.going_past(context) == b.windows.going_past(context)
+
+  prove every sequence, times in a.sequences {
+    a.times_held(sequence) == times and b.sequences.get(sequence) == times
+  }
+
+  prove every sequence, times in b.sequences {
+    b.times_held(sequence) == times and a.sequences.get(sequence) == times
+  }
+
+  prove a.sequences == b.sequences
+
+  permutation_of_equal_maps(a.sequences, b.sequences)
+}
+
+// A longer context never has a higher count for a symbol than its shorter ending does.
+pub proof fn longer_is_never_higher<Symbol: Key + Owned + Copy>(
+  counts: Counts<Symbol>,
+  context: [Symbol],
+  dropped: Size,
+  symbol: Symbol,
+) {
+  require dropped <= context.size
+  claim counts.count(context, symbol) <= counts.count(context[dropped..], symbol)
+
+  meaning.ending_totals_more(counts.sequences, context, dropped, symbol)
+}

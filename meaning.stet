@@ -52,3 +52,39 @@ pub spec fn total_count<Symbol: Key + Owned + Copy>(
   held.entry_list()
     .sum(entry => entry.value * times_followed(entry.key, context, symbol, entry.key.size))
 }
+
+// Wherever a symbol follows a context, it also follows that context's ending.
+proof fn ending_is_followed_too<Symbol: Key + Owned + Copy>(
+  sequence: [Symbol],
+  context: [Symbol],
+  dropped: Int,
+  symbol: Symbol,
+  end: Int,
+) {
+  require 0 <= dropped <= context.size
+  decreases end
+  claim times_followed(sequence, context, symbol, end)
+    <= times_followed(sequence, context[dropped..], symbol, min(end + dropped, sequence.size))
+
+  if end > 0 {
+    ending_is_followed_too(sequence, context, dropped, symbol, end - 1)
+  }
+}
+
+pub proof fn ending_totals_more<Symbol: Key + Owned + Copy>(
+  held: Map<List<Symbol>, Int>,
+  context: [Symbol],
+  dropped: Int,
+  symbol: Symbol,
+) {
+  require 0 <= dropped <= context.size, every _, times in held { times > 0 }
+  claim 0 <= total_count(held, context, symbol) <= total_count(held, context[dropped..], symbol)
+
+  prove every entry in held.entry_list() {
+    0
+      <= entry.value * times_followed(entry.key, context, symbol, entry.key.size)
+      <= entry.value * times_followed(entry.key, context[dropped..], symbol, entry.key.size)
+  } by {
+    ending_is_followed_too(entry.key, context, dropped, symbol, entry.key.size)
+  }
+}
