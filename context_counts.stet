@@ -2,7 +2,7 @@
 
 pub module
 
-import ./meaning { total_count, total_evidence }
+import ./meaning { ending, total_count, total_evidence }
 import ./prediction
 import ./trie { Node }
 import ./windowing
@@ -137,6 +137,31 @@ pub fn Counts.count(self, context: [Symbol], symbol: Symbol) -> Int {
 // follows. Returns none if even that has too little evidence. An ending with no followers is never
 // used.
 pub fn Counts.lookup(self, history: [Symbol], min_evidence: Int = 1) -> Prediction<Symbol>? {
+  // The answer is about an ending that has enough evidence.
+  claim if result is some(next) {
+    next.context_size <= min(@max_context, history.size)
+      and next.evidence() == total_evidence(@sequences, ending(history, next.context_size))
+      and next.evidence() >= max(min_evidence, 1)
+      and every symbol: Symbol {
+        next.count(symbol) == @count(ending(history, next.context_size), symbol)
+      }
+  }
+
+  // If any ending has enough, then there's an answer, and its ending is at least as long.
+  claim every size in 0..min(@max_context, history.size) + 1 {
+    if total_evidence(@sequences, ending(history, size)) >= max(min_evidence, 1) {
+      result is some(next) and next.context_size >= size
+    }
+  }
+
+  prove every size in 0..min(@max_context, history.size) + 1 {
+    if total_evidence(@sequences, ending(history, size)) > 0 {
+      @windows.has_follower(ending(history, size))
+    }
+  } by {
+    meaning.evidence_has_a_follower(@sequences, ending(history, size))
+  }
+
   prediction.lookup(@windows, @max_context, history, min_evidence)
 }
 

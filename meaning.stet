@@ -1,5 +1,10 @@
 // What the counts mean, in the spec's own terms. Only claims use this, and it's never compiled.
 
+// The last `size` symbols of a history.
+pub spec fn ending<Symbol: Key + Owned + Copy>(history: [Symbol], size: Int) -> [Symbol] {
+  history[(history.size - size).clamp(0, history.size)..]
+}
+
 // Whether the context is at this position of the sequence, and a symbol comes after it.
 pub spec fn is_continued_at<Symbol: Key + Owned + Copy>(
   sequence: [Symbol],
@@ -86,5 +91,46 @@ pub proof fn ending_totals_more<Symbol: Key + Owned + Copy>(
       <= entry.value * times_followed(entry.key, context[dropped..], symbol, entry.key.size)
   } by {
     ending_is_followed_too(entry.key, context, dropped, symbol, entry.key.size)
+  }
+}
+
+proof fn continued_is_followed<Symbol: Key + Owned + Copy>(
+  sequence: [Symbol],
+  context: [Symbol],
+  end: Int,
+) {
+  require times_continued(sequence, context, end) > 0
+  decreases end
+  claim any symbol: Symbol { times_followed(sequence, context, symbol, end) > 0 }
+
+  if is_continued_at(sequence, context, end - 1) {
+    prove times_followed(sequence, context, sequence[end - 1 + context.size], end) > 0
+  } else {
+    continued_is_followed(sequence, context, end - 1)
+    prove every symbol: Symbol {
+      times_followed(sequence, context, symbol, end)
+        == times_followed(sequence, context, symbol, end - 1)
+    }
+  }
+}
+
+// A context that has any evidence has a follower.
+pub proof fn evidence_has_a_follower<Symbol: Key + Owned + Copy>(
+  held: Map<List<Symbol>, Int>,
+  context: [Symbol],
+) {
+  require every _, times in held { times > 0 }
+  require total_evidence(held, context) > 0
+  claim any symbol: Symbol { total_count(held, context, symbol) > 0 }
+
+  prove any entry in held.entry_list() { times_continued(entry.key, context, entry.key.size) > 0 }
+
+  if held.entry_list().first_where(entry => times_continued(entry.key, context, entry.key.size) > 0)
+      is some(found) {
+    continued_is_followed(found.key, context, found.key.size)
+    prove every symbol: Symbol {
+      total_count(held, context, symbol)
+        >= times_followed(found.key, context, symbol, found.key.size)
+    }
   }
 }

@@ -16,8 +16,16 @@ pub fn lookup<Symbol: Key + Owned + Copy>(
   history: [Symbol],
   min_evidence: Int,
 ) -> Prediction<Symbol>? {
-  for context_size in reverse 0..min(max_context, history.size) + 1 {
+  claim is_right(result, windows, max_context, history, min_evidence)
+
+  longest = min(max_context, history.size)
+  for context_size in reverse 0..longest + 1 {
+    invariant every size in context_size..longest + 1 {
+      not is_usable(windows, history[history.size - size..], min_evidence)
+    }
+
     node = windows.find(history[history.size - context_size..]) else continue
+    prove if not node.children.is_empty() { node.going_on([], node.children.key_at(0)) > 0 }
     if node.continued >= min_evidence and not node.children.is_empty() {
       return Prediction { context_size, node }
     }
@@ -34,6 +42,10 @@ pub fn Prediction.count(self, symbol: Symbol) -> Int { @node.child_count(symbol)
 
 // Every follower with its count. There's at least one, and their order means nothing.
 pub fn Prediction.followers(self) -> Map<Symbol, Int> {
+  claim every symbol: Symbol {
+    result.get(symbol) == if @count(symbol) > 0 { some(@count(symbol)) } else { none }
+  }
+
   var counts = Map<Symbol, Int>()
   for symbol, child in @node.children { counts[symbol] = child.count() }
   counts
@@ -95,4 +107,39 @@ fn outranks<Symbol: Key + Owned + Copy>(
 ) -> Bool {
   lead = children.value_at(a).count() - children.value_at(b).count()
   if lead != 0 { lead > 0 } else { before(children.key_at(a), children.key_at(b)) }
+}
+
+// The claims above are written in terms of these definitions, which are never compiled.
+
+pub spec fn is_usable<Symbol: Key + Owned + Copy>(
+  windows: Node<Symbol>,
+  context: [Symbol],
+  min_evidence: Int,
+) -> Bool {
+  windows.going_past(context) >= min_evidence and windows.has_follower(context)
+}
+
+// Whether a lookup found the longest usable ending if there is one, with that ending's numbers.
+pub spec fn is_right<Symbol: Key + Owned + Copy>(
+  found: Prediction<Symbol>?,
+  windows: Node<Symbol>,
+  max_context: Int,
+  history: [Symbol],
+  min_evidence: Int,
+) -> Bool {
+  longest = min(max_context, history.size)
+  next = found else return every size in 0..longest + 1 {
+    not is_usable(windows, history[history.size - size..], min_evidence)
+  }
+
+  if next.context_size > longest { return false }
+  context = history[history.size - next.context_size..]
+  is_usable(windows, context, min_evidence)
+    and next.node.continued == windows.going_past(context)
+    and (every symbol: Symbol {
+      next.node.going_on([], symbol) == windows.going_on(context, symbol)
+    })
+    and every size in next.context_size + 1..longest + 1 {
+      not is_usable(windows, history[history.size - size..], min_evidence)
+    }
 }

@@ -118,6 +118,11 @@ pub spec fn Node.going_on(self, prefix: [Symbol], symbol: Symbol) -> Int {
   }
 }
 
+// Whether a child of the prefix's node is in the trie.
+pub spec fn Node.has_follower(self, prefix: [Symbol]) -> Bool {
+  any symbol: Symbol { @going_on(prefix, symbol) > 0 }
+}
+
 pub spec fn goes_past<Symbol: Key + Owned + Copy>(path: [Symbol], prefix: [Symbol]) -> Bool {
   prefix.size < path.size and path[..prefix.size] == prefix
 }
