@@ -175,7 +175,9 @@ pub fn Counts.pruned<Symbol: Key + Owned + Copy + Ordered>(
   self,
   max_entries: Size,
 ) -> Pruned<Symbol> {
-  Pruned { max_context: @max_context, windows: @windows.pruned(max_entries, (a, b) => a < b) }
+  claim result.is_copy_of(self)
+
+  @pruned_with(max_entries, (a, b) => a < b)
 }
 
 // The same for symbols that have no order, such as a variant's cases. Ties go to the smaller keys,
@@ -185,8 +187,19 @@ pub fn Counts.pruned_by<Symbol: Key + Owned + Copy, K: Ordered>(
   max_entries: Size,
   key: fn(Symbol) -> K,
 ) -> Pruned<Symbol> {
-  windows = @windows.pruned(max_entries, (a, b) => key(a) < key(b))
-  Pruned { max_context: @max_context, windows }
+  claim result.is_copy_of(self)
+
+  @pruned_with(max_entries, (a, b) => key(a) < key(b))
+}
+
+fn Counts.pruned_with(
+  self,
+  max_entries: Size,
+  before: fn(Symbol, Symbol) -> Bool,
+) -> Pruned<Symbol> {
+  claim result.is_copy_of(self)
+
+  Pruned { max_context: @max_context, windows: @windows.pruned(max_entries, before) }
 }
 
 // A read-only copy of a trie's commonest entries. It doesn't hold the sequences, and later changes
@@ -206,6 +219,8 @@ pub fn Pruned.count(self, context: [Symbol], symbol: Symbol) -> Int {
 // Like Counts.lookup, but it also falls back from an ending whose followers were all dropped. The
 // evidence still includes dropped followers, so pruning doesn't make the others look likelier.
 pub fn Pruned.lookup(self, history: [Symbol], min_evidence: Int = 1) -> Prediction<Symbol>? {
+  claim prediction.is_right(result, @windows, @max_context, history, min_evidence)
+
   prediction.lookup(@windows, @max_context, history, min_evidence)
 }
 
@@ -230,6 +245,10 @@ spec fn holds_more<Symbol: Key + Owned + Copy>(
 spec fn Counts.would_overflow(self, more_sequences: Int, more_symbols: Int) -> Bool {
   max(@sequence_count + more_sequences, @windows.ended + @windows.continued + more_symbols)
     >= 1 << 63
+}
+
+spec fn Pruned.is_copy_of(self, counts: Counts<Symbol>) -> Bool {
+  @max_context == counts.max_context and trie.keeps_the_commonest(counts.windows, @windows)
 }
 
 // Tries that hold the same sequences have the same counts and evidence, however they came to hold
@@ -269,4 +288,21 @@ pub proof fn longer_is_never_higher<Symbol: Key + Owned + Copy>(
   claim counts.count(context, symbol) <= counts.count(context[dropped..], symbol)
 
   meaning.ending_totals_more(counts.sequences, context, dropped, symbol)
+}
+
+// A pruned copy's counts are true or else 0, and a longer context's is never the higher there
+// either.
+pub proof fn pruning_is_faithful<Symbol: Key + Owned + Copy>(
+  counts: Counts<Symbol>,
+  small: Pruned<Symbol>,
+  context: [Symbol],
+  dropped: Size,
+  symbol: Symbol,
+) {
+  require small.is_copy_of(counts), dropped <= context.size
+  claim small.count(context, symbol) == counts.count(context, symbol)
+    or small.count(context, symbol) == 0
+  claim small.count(context, symbol) <= small.count(context[dropped..], symbol)
+
+  longer_is_never_higher(counts, context, dropped, symbol)
 }

@@ -20,6 +20,8 @@ data Cutoff { tier: Tier, room: Int }
 // still include the paths that went on to a dropped node. `before` settles ties, so that the copy
 // doesn't depend on the order in which paths were added and removed.
 pub fn Node.pruned(self, budget: Size, before: fn(Symbol, Symbol) -> Bool) -> Node<Symbol> {
+  claim keeps_the_commonest(self, result)
+
   var cutoff = @cutoff_for(budget)
   @copy_down_to(edit cutoff, 0, before)
 }
@@ -60,31 +62,18 @@ fn Node.copy_down_to(
   before: fn(Symbol, Symbol) -> Bool,
 ) -> Node<Symbol> {
   claim result.ended == @ended and result.continued == @continued
+  claim cutoff.tier == old cutoff.tier
+  claim is_cut_at(self, result, cutoff.tier, depth)
 
-  var candidates = List<Symbol>()
-  for symbol, child in @children {
-    if not cutoff.tier.outranks(Tier { count: child.count(), size: depth + 1 }) {
-      candidates.push(symbol)
-    }
-  }
-
+  var candidates = @symbols_down_to(cutoff.tier, depth)
   candidates.sort_with(before)
   var children = Map<Symbol, Node<Symbol>>()
-  spec var uncopied = SpecMap.of(@children)
-  for symbol in candidates {
-    invariant every key, kept in children {
-      @children.get(key) is some(whole)
-        and kept.ended == whole.ended
-        and kept.continued == whole.continued
+  for at, symbol in candidates {
+    invariant cutoff.tier == old cutoff.tier
+    invariant every key, kept in children { @is_cut_child(key, kept, cutoff.tier, depth) }
+    invariant every key in candidates[..at] {
+      children.has(key) or not @child_is_above(key, cutoff.tier, depth)
     }
-
-    invariant every key: Symbol {
-      identical(uncopied.get(key), if children.has(key) { none } else { @children.get(key) })
-    }
-
-    invariant children.values().sum(kept => kept.ended + kept.continued)
-        + uncopied.entry_list().sum(entry => entry.value.ended + entry.value.continued)
-      <= @continued
 
     child = @children[symbol]
     if cutoff.tier == (Tier { count: child.count(), size: depth + 1 }) {
@@ -92,21 +81,159 @@ fn Node.copy_down_to(
       cutoff.room -= 1
     }
 
-    spec copied_before = children.values().sum(kept => kept.ended + kept.continued)
-    spec uncopied_before =
-      uncopied.entry_list().sum(entry => entry.value.ended + entry.value.continued)
-    spec moved = if children.has(symbol) { 0 } else { child.ended + child.continued }
     children[symbol] = child.copy_down_to(edit cutoff, depth + 1, before)
-    prove children.values().sum(kept => kept.ended + kept.continued) == copied_before + moved
-    proof map_sum_without(
-      uncopied.entry_list(),
-      symbol,
-      entry => entry.value.ended + entry.value.continued,
-    )
-    spec uncopied = uncopied.without(symbol)
-    prove uncopied.entry_list().sum(entry => entry.value.ended + entry.value.continued)
-      == uncopied_before - moved
   }
 
-  Node { ended: @ended, continued: @continued, children }
+  proof some_children_count_less(SpecMap.of(@children), children.entry_list())
+  pruned = Node { ended: @ended, continued: @continued, children }
+  proof cut_children_make_a_cut(self, pruned, cutoff.tier, depth)
+  pruned
+}
+
+// The symbols of the children that are in the tier or above it.
+fn Node.symbols_down_to(self, tier: Tier, depth: Int) -> List<Symbol> {
+  claim every key: Symbol { result.has(key) == @child_reaches(key, tier, depth) }
+
+  var symbols = List<Symbol>()
+  for symbol, child in @children {
+    invariant every key: Symbol {
+      symbols.has(key) == (not _rest.has(key) and @child_reaches(key, tier, depth))
+    }
+
+    if not tier.outranks(Tier { count: child.count(), size: depth + 1 }) { symbols.push(symbol) }
+  }
+
+  symbols
+}
+
+// The claims above are written in terms of these definitions, which are never compiled.
+
+spec fn is_above(count: Int, size: Int, other_count: Int, other_size: Int) -> Bool {
+  count > other_count or (count == other_count and size < other_size)
+}
+
+// Whether a copy has every count that's above the tier, none that's below it, and no false ones.
+spec fn is_cut_at<Symbol: Key + Owned + Copy>(
+  whole: Node<Symbol>,
+  kept: Node<Symbol>,
+  tier: Tier,
+  depth: Int,
+) -> Bool {
+  every prefix: List<Symbol> {
+    every symbol: Symbol {
+      if kept.going_on(prefix, symbol) > 0 {
+        kept.going_on(prefix, symbol) == whole.going_on(prefix, symbol)
+          and kept.going_past(prefix) == whole.going_past(prefix)
+          and not is_above(
+            tier.count,
+            tier.size,
+            whole.going_on(prefix, symbol),
+            depth + prefix.size + 1,
+          )
+      } else {
+        whole.going_on(prefix, symbol) == 0
+          or not is_above(
+            whole.going_on(prefix, symbol),
+            depth + prefix.size + 1,
+            tier.count,
+            tier.size,
+          )
+      }
+    }
+  }
+}
+
+// Whether each count in a copy is true, and the copy also has all those that outrank it.
+pub spec fn keeps_the_commonest<Symbol: Key + Owned + Copy>(
+  whole: Node<Symbol>,
+  kept: Node<Symbol>,
+) -> Bool {
+  every prefix: List<Symbol> {
+    every symbol: Symbol {
+      if kept.going_on(prefix, symbol) > 0 {
+        kept.going_on(prefix, symbol) == whole.going_on(prefix, symbol)
+          and kept.going_past(prefix) == whole.going_past(prefix)
+          and every other: List<Symbol> {
+            every follower: Symbol {
+              if is_above(
+                whole.going_on(other, follower),
+                other.size,
+                whole.going_on(prefix, symbol),
+                prefix.size,
+              ) {
+                kept.going_on(other, follower) == whole.going_on(other, follower)
+              }
+            }
+          }
+      }
+    }
+  }
+}
+
+spec fn Node.child_reaches(self, symbol: Symbol, tier: Tier, depth: Int) -> Bool {
+  @children.get(symbol) is some(child)
+    and not is_above(tier.count, tier.size, child.ended + child.continued, depth + 1)
+}
+
+spec fn Node.child_is_above(self, symbol: Symbol, tier: Tier, depth: Int) -> Bool {
+  @children.get(symbol) is some(child)
+    and is_above(child.ended + child.continued, depth + 1, tier.count, tier.size)
+}
+
+// Whether `kept` is a right copy of the child for this symbol, and that child isn't below the tier.
+spec fn Node.is_cut_child(
+  self,
+  symbol: Symbol,
+  kept: Node<Symbol>,
+  tier: Tier,
+  depth: Int,
+) -> Bool {
+  @child_reaches(symbol, tier, depth)
+    and @children.get(symbol) is some(child)
+    and kept.ended == child.ended
+    and kept.continued == child.continued
+    and is_cut_at(child, kept, tier, depth + 1)
+}
+
+proof fn cut_children_make_a_cut<Symbol: Key + Owned + Copy>(
+  whole: Node<Symbol>,
+  kept: Node<Symbol>,
+  tier: Tier,
+  depth: Int,
+) {
+  require kept.continued == whole.continued
+  require every key, child in kept.children { whole.is_cut_child(key, child, tier, depth) }
+  require every key: Symbol {
+    kept.children.has(key) or not whole.child_is_above(key, tier, depth)
+  }
+
+  claim is_cut_at(whole, kept, tier, depth)
+}
+
+proof fn some_children_count_less<Symbol: Key + Owned + Copy>(
+  whole: SpecMap<Symbol, Node<Symbol>>,
+  kept: [MapEntry<Symbol, Node<Symbol>>],
+) {
+  require every j in 0..kept.size {
+    every i in 0..j { kept[i].key != kept[j].key }
+  }
+
+  require every entry in kept {
+    whole.get(entry.key) is some(child)
+      and child.ended + child.continued == entry.value.ended + entry.value.continued
+  }
+
+  require every entry in whole.entry_list() { entry.value.ended + entry.value.continued >= 0 }
+  decreases kept.size
+  claim kept.sum(entry => entry.value.ended + entry.value.continued)
+    <= whole.entry_list().sum(entry => entry.value.ended + entry.value.continued)
+
+  if kept.last() is some(last) {
+    map_sum_without(
+      whole.entry_list(),
+      last.key,
+      entry => entry.value.ended + entry.value.continued,
+    )
+    some_children_count_less(whole.without(last.key), kept[..kept.size - 1])
+  }
 }
