@@ -264,16 +264,6 @@ pub proof fn history_is_forgotten<Symbol: Key + Owned + Copy>(
   claim a.count(context, symbol) == b.count(context, symbol)
   claim a.windows.going_past(context) == b.windows.going_past(context)
 
-  prove every sequence, times in a.sequences {
-    a.times_held(sequence) == times and b.sequences.get(sequence) == times
-  }
-
-  prove every sequence, times in b.sequences {
-    b.times_held(sequence) == times and a.sequences.get(sequence) == times
-  }
-
-  prove a.sequences == b.sequences
-
   permutation_of_equal_maps(a.sequences, b.sequences)
 }
 

@@ -107,10 +107,6 @@ proof fn continued_is_followed<Symbol: Key + Owned + Copy>(
     prove times_followed(sequence, context, sequence[end - 1 + context.size], end) > 0
   } else {
     continued_is_followed(sequence, context, end - 1)
-    prove every symbol: Symbol {
-      times_followed(sequence, context, symbol, end)
-        == times_followed(sequence, context, symbol, end - 1)
-    }
   }
 }
 
@@ -123,14 +119,8 @@ pub proof fn evidence_has_a_follower<Symbol: Key + Owned + Copy>(
   require total_evidence(held, context) > 0
   claim any symbol: Symbol { total_count(held, context, symbol) > 0 }
 
-  prove any entry in held.entry_list() { times_continued(entry.key, context, entry.key.size) > 0 }
-
   if held.entry_list().first_where(entry => times_continued(entry.key, context, entry.key.size) > 0)
       is some(found) {
     continued_is_followed(found.key, context, found.key.size)
-    prove every symbol: Symbol {
-      total_count(held, context, symbol)
-        >= times_followed(found.key, context, symbol, found.key.size)
-    }
   }
 }

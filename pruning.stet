@@ -96,10 +96,6 @@ fn Node.symbols_down_to(self, tier: Tier, depth: Int) -> List<Symbol> {
 
   var symbols = List<Symbol>()
   for symbol, child in @children {
-    invariant every key: Symbol {
-      symbols.has(key) == (not _rest.has(key) and @child_reaches(key, tier, depth))
-    }
-
     if not tier.outranks(Tier { count: child.count(), size: depth + 1 }) { symbols.push(symbol) }
   }
 
@@ -108,6 +104,7 @@ fn Node.symbols_down_to(self, tier: Tier, depth: Int) -> List<Symbol> {
 
 // The claims above are written in terms of these definitions, which are never compiled.
 
+// The order of tiers, stated apart from Tier.outranks so that the claims check that too.
 spec fn is_above(count: Int, size: Int, other_count: Int, other_size: Int) -> Bool {
   count > other_count or (count == other_count and size < other_size)
 }
@@ -195,6 +192,7 @@ spec fn Node.is_cut_child(
     and is_cut_at(child, kept, tier, depth + 1)
 }
 
+// A node is rightly cut if the children that it kept are, and it kept all those above the tier.
 proof fn cut_children_make_a_cut<Symbol: Key + Owned + Copy>(
   whole: Node<Symbol>,
   kept: Node<Symbol>,
@@ -210,6 +208,7 @@ proof fn cut_children_make_a_cut<Symbol: Key + Owned + Copy>(
   claim is_cut_at(whole, kept, tier, depth)
 }
 
+// Some of a node's children don't count for more than all of them, so a copy is a valid Node.
 proof fn some_children_count_less<Symbol: Key + Owned + Copy>(
   whole: SpecMap<Symbol, Node<Symbol>>,
   kept: [MapEntry<Symbol, Node<Symbol>>],
@@ -229,11 +228,6 @@ proof fn some_children_count_less<Symbol: Key + Owned + Copy>(
     <= whole.entry_list().sum(entry => entry.value.ended + entry.value.continued)
 
   if kept.last() is some(last) {
-    map_sum_without(
-      whole.entry_list(),
-      last.key,
-      entry => entry.value.ended + entry.value.continued,
-    )
     some_children_count_less(whole.without(last.key), kept[..kept.size - 1])
   }
 }

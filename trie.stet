@@ -118,7 +118,8 @@ pub spec fn Node.going_on(self, prefix: [Symbol], symbol: Symbol) -> Int {
   }
 }
 
-// Whether a child of the prefix's node is in the trie.
+// Whether the prefix has a node with a child. In a pruned copy, paths may go past one that has
+// none.
 pub spec fn Node.has_follower(self, prefix: [Symbol]) -> Bool {
   any symbol: Symbol { @going_on(prefix, symbol) > 0 }
 }

@@ -17,6 +17,7 @@ pub fn add<Symbol: Key + Owned + Copy>(
   claim has_gained(old windows, windows, sequence, max_context, sequence.size, times)
 
   for start in 0..sequence.size {
+    // The claim holds so far for the windows that are done.
     invariant has_gained(old windows, windows, sequence, max_context, start, times)
 
     windows.add(window(sequence, start, max_context), times)
@@ -37,6 +38,7 @@ pub fn remove<Symbol: Key + Owned + Copy>(
   for start in 0..sequence.size {
     invariant has_gained(old windows, windows, sequence, max_context, start, -1)
 
+    // This window is one of the sequence's that haven't been removed yet, so the trie has it.
     proof copies_only_grow(
       sequence,
       max_context,
