@@ -14,3 +14,10 @@
 5. A lookup answers from the longest ending of my history that has enough evidence, with that ending's followers and their counts.
 6. Merging gives what I'd have got by adding the other trie's sequences myself.
 7. A pruned copy fits its budget, and every count in it is a true one.
+
+## Other rules
+- An empty sequence can be added and removed like any other, and adds no counts.
+- Nothing marks the start or the end of a sequence, so a context at the very end gains no evidence. A caller who wants to predict those adds symbols of their own for them.
+- A minimum evidence below 1 acts as 1, since a context that nothing followed is never used.
+- Among entries with the same count, pruning keeps the shorter context first, and then the smaller symbols, compared from the oldest.
+- If the key given to `best_by` or `pruned_by` is the same for two symbols, their order may depend on past changes.

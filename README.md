@@ -1,0 +1,73 @@
+# context_counts
+A Stet package that counts which symbol follows each recent context, for suggesting the next word, command or screen. You add and remove whole sequences, and a lookup answers from the longest ending of your history that has enough evidence.
+
+Add it to your program with `stet add PATH/TO/THIS/FOLDER local/context_counts`, and then:
+
+```stet
+import local/context_counts { Counts }
+
+fn main() {
+  var counts = Counts<Text>.new(2)  // Contexts are up to two symbols long.
+  counts.add(["edit", "test", "commit"])
+  counts.add(["pull", "test", "commit"])
+  counts.add(["pull", "test", "deploy"])
+
+  // "pull test" was only followed twice, so this falls back to "test".
+  if counts.lookup(["pull", "test"], min_evidence: 3) is some(next) {
+    for guess in next.best(2) {
+      Console.print("{guess.symbol}: {guess.count} of {next.evidence()}")
+    }
+  }
+
+  counts.remove(["pull", "test", "deploy"])  // It's now as if that had never been added.
+}
+```
+
+That prints `commit: 2 of 3` and `deploy: 1 of 3`. demo/main.stet also merges and prunes. Build and run it with `stet run demo/main.stet`.
+
+## Calls
+A symbol can be anything that can be a Map's key and can be copied, such as a Text, a number, a record or a variant.
+
+| `Counts<Symbol>` | What it does |
+|-|-|
+| `new(max_context)` | Makes an empty trie for contexts of up to that many symbols. |
+| `add(sequence)` | Counts each symbol after every context that ends just before it. |
+| `remove(sequence)` | Undoes one `add`. It fails with `NotAdded` if that whole sequence isn't held. |
+| `lookup(history, min_evidence = 1)` | Returns a `Prediction` for the longest ending that was followed at least that often, down to the empty one. Returns none if there's no such ending. |
+| `count(context, symbol)` | Returns one count, with no falling back. |
+| `merge(other)` | Adds all of the other trie's sequences, at this trie's `max_context`. |
+| `pruned(max_entries)` | Returns a read-only `Pruned` copy of the entries with the highest counts. An entry is one symbol's count after one context. |
+| `times_held(sequence)`, `sequence_count`, `symbol_count()`, `entry_count()` | Say how much is held. |
+
+`add` and `merge` fail with `Overflow` if a total wouldn't fit in an Int. A call that fails changes nothing.
+
+| `Prediction<Symbol>` | What it gives |
+|-|-|
+| `context_size` | How many symbols from the end of the history were used. |
+| `evidence()` | How many times anything followed them. |
+| `followers()` | A Map of every follower's count, in an order that means nothing. |
+| `count(symbol)` | One follower's count. |
+| `best(limit)` | The commonest followers, in order. |
+
+A Prediction borrows its trie, so keep the result of `followers` or `best` if you need it after a change.
+
+`best` and `pruned` settle ties by the symbols' order, so a removed sequence leaves no trace in them. A variant has no order, so give a key in its place, as in `best_by(3, screen => screen.name)` or `pruned_by(1000, screen => screen.name)`.
+
+A `Pruned` has `lookup`, `count` and `entry_count`. Its evidence still includes the followers that were dropped, and a lookup falls back from a context that has none left.
+
+## Size and speed
+A `Counts` keeps one copy of each different sequence, since nothing less can tell for sure whether it was added. A `Pruned` doesn't.
+
+Each symbol that's added or removed touches up to `max_context + 1` entries. With a `max_context` of 3, a million words made 2.5 million entries. Adding them took 0.8 s, a million lookups 0.4 s, and pruning to 100,000 entries 0.25 s. Those times are from test/large.stet, which peaks at about 530 MB.
+
+## What's proved
+- A count is the number of places, inside the sequences that are held, where the symbol comes right after the context. So no context runs across two sequences.
+- `add`, `remove` and `merge` change which sequences are held in just the way that's described above. Tries with the same `max_context` that hold the same sequences have the same counts and evidence, so a removal undoes an add whatever came in between.
+- `remove` is refused exactly when the sequence isn't held, and a call that fails changes nothing.
+- A longer context never has a higher count for a symbol than any of its endings does, in a trie or in a pruned copy.
+- A trie's `lookup` uses the longest ending that has enough evidence, and its `evidence`, `count` and `followers` are that ending's.
+- Every count that a pruned copy keeps is the true one, and none is kept while a higher one is dropped.
+
+Each proof is checked for Int or Text symbols, and covers the calls that return.
+
+These are only tested, against a plain model and on a million words: that a pruned copy fits and fills its budget, which ties it keeps, the ranking by `best`, `symbol_count` and `entry_count`, and that a trie is `==` to one that never had a removed sequence. That no call panics is only tested too. Calls recurse as deep as the longest context, which was tried up to 30,000 symbols.
