@@ -16,6 +16,15 @@ pub fn of_model(model: Model) -> Counts<Screen> {
   counts
 }
 
+// A Screen has no order, so `best` and `pruned` are given each one's position instead.
+pub fn numbers(screens: [Screen]) -> List<Int> { screens.map(screen => Int(screen)) }
+
+pub fn of_model_as_numbers(model: Model) -> Counts<Int> {
+  var counts = Counts<Int>.new(model.max_context)
+  for sequence in model.sequences { counts.add(numbers(sequence)) }
+  counts
+}
+
 pub fn expect_same_counts(counts: Counts<Screen>, model: Model) {
   expect counts.sequence_count == model.sequences.size
   expect counts.symbol_count() == model.sequences.sum(sequence => sequence.size)

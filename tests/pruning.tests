@@ -1,4 +1,4 @@
-import ./helpers { answer_of, of_lines, of_model, words }
+import ./helpers { answer_of, numbers, of_lines, of_model, of_model_as_numbers, words }
 import ./model { Answer, MaxContext, Model, Screen, Sequences, all_contexts }
 
 test "a pruned copy keeps the commonest entries, and the evidence of those it drops" {
@@ -17,6 +17,16 @@ test "a budget can be 0, or more than there is" {
   counts = of_lines(1, ["a b", "a b", "a c"])
   expect counts.pruned(0).lookup([]) is none
   expect counts.entry_count() == 5 and counts.pruned(each(5, 6, 1 << 56)).entry_count() == 5
+}
+
+test "of equal counts, the shorter context is kept, and then the smaller symbols from the oldest" {
+  counts = of_lines(1, ["c a", "b d"])
+  ranked = [("", "a"), ("", "b"), ("", "c"), ("", "d"), ("b", "d"), ("c", "a")]
+  budget = each(0..=6)
+  small = counts.pruned(budget)
+  for rank, (context, symbol) in ranked {
+    expect small.count(words(context), symbol) == Int(rank < budget)
+  }
 }
 
 test "a removed sequence leaves no trace in which ties are kept" {
@@ -50,6 +60,28 @@ test "every budget is filled with the model's first entries" (
       expect entry.context.is_empty() or count <= small.count(entry.context[1..], entry.symbol)
     }
   }
+}
+
+test "with no key, every budget is filled with the model's first entries" (
+  max_context: MaxContext,
+  sequences: Sequences,
+) {
+  model = Model { max_context, sequences }
+  counts = of_model_as_numbers(model)
+  entries = model.ranked_entries()
+  for budget in 0..=entries.size + 1 {
+    small = counts.pruned(budget)
+    expect small.entry_count() == min(budget, entries.size)
+    for rank, entry in entries {
+      expect small.count(numbers(entry.context), Int(entry.symbol))
+        == if rank < budget { entry.count } else { 0 }
+    }
+  }
+}
+
+test "ties go by the key, even where the symbols have an order of their own" {
+  small = of_lines(0, ["aa b ccc"]).pruned_by(1, word => -word.size)
+  expect small.count([], "ccc") == 1 and small.entry_count() == 1
 }
 
 type Budget = Int where 0 <= it <= 30

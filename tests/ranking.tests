@@ -1,6 +1,6 @@
 import context_counts { Counts, Follower }
-import ./helpers { of_lines, words }
-import ./model { Screen }
+import ./helpers { numbers, of_lines, of_model, of_model_as_numbers, words }
+import ./model { MaxContext, Model, Screen, Sequences, all_contexts }
 
 fn best_words(counts: Counts<Text>, limit: Size) -> Text {
   next = counts.lookup([]) else panic("no answer")
@@ -39,4 +39,26 @@ test "the best followers are the start of a full sort" (sequence: List<Small>, l
     .map(symbol => Follower { symbol, count: sequence.count(other => other == symbol) })
     .sorted_by(follower => (-follower.count, follower.symbol))
   expect next.best(limit) == ranked.first_items(limit)
+}
+
+test "every context's followers are ranked as the model ranks them" (
+  max_context: MaxContext,
+  sequences: Sequences,
+) {
+  model = Model { max_context, sequences }
+  (by_key, by_order) = (of_model(model), of_model_as_numbers(model))
+  entries = model.ranked_entries()
+  for context in all_contexts(max_context) {
+    ranked = entries.filter(entry => entry.context == context)
+    if ranked.is_empty() { continue }
+    screens = by_key.lookup(context) else panic("no answer")
+    positions = by_order.lookup(numbers(context)) else panic("no answer")
+    for limit in 0..=ranked.size + 1 {
+      best = ranked.first_items(limit)
+      expect screens.best_by(limit, screen => Int(screen))
+        == best.map(entry => Follower { symbol: entry.symbol, count: entry.count })
+      expect positions.best(limit)
+        == best.map(entry => Follower { symbol: Int(entry.symbol), count: entry.count })
+    }
+  }
 }
