@@ -2,7 +2,9 @@
 
 pub module
 
-import ./meaning { ending, total_count, total_evidence }
+part proofs/totals
+
+import ./meaning { ending, total_count, total_evidence, total_symbols }
 import ./prediction
 import ./trie { Node }
 import ./windowing
@@ -23,6 +25,7 @@ pub type Counts<Symbol: Key + Owned + Copy> {
   claim every _, times in @sequences { times > 0 }
   claim @sequence_count == @sequences.values().sum()
   // Every number in the trie is determined by the sequences that are held.
+  claim @windows.ended + @windows.continued == total_symbols(@sequences)
   claim every path: List<Symbol> {
     @windows.copies_of(path) == windowing.total_copies(@sequences, @max_context, path)
   }
@@ -77,7 +80,7 @@ pub fn Counts.add(edit self, sequence: [Symbol]) fails Overflow {
 // They're counted up to this trie's max_context, whatever the other's is. A failure changes
 // nothing.
 pub fn Counts.merge(edit self, other: Counts<Symbol>) fails Overflow {
-  claim fails == (old self).would_overflow(other.sequence_count, other.symbol_count())
+  claim fails == (old self).would_overflow(other.sequence_count, total_symbols(other.sequences))
   claim if fails { identical(self, old self) }
   claim @max_context == old @max_context
   claim if succeeds {
@@ -102,6 +105,7 @@ fn Counts.add_times(edit self, sequence: [Symbol], times: Int) {
 
   @sequence_count += times
   @sequences.get_or_insert(sequence, 0) += times
+  proof totals_grow(old @sequences, @sequences, @max_context, sequence, times)
   windowing.add(edit @windows, sequence, @max_context, times)
 }
 
@@ -121,7 +125,11 @@ pub fn Counts.remove(edit self, sequence: [Symbol]) fails NotAdded {
 pub fn Counts.times_held(self, sequence: [Symbol]) -> Int { @sequences.get(sequence) else 0 }
 
 // The number of symbols in all the sequences that are held, counting repeats.
-pub fn Counts.symbol_count(self) -> Int { @windows.count() }
+pub fn Counts.symbol_count(self) -> Int {
+  claim result == total_symbols(@sequences)
+
+  @windows.count()
+}
 
 // How often the symbol came right after exactly this context, with no falling back. It's 0 for a
 // context that's longer than max_context.
@@ -243,8 +251,7 @@ spec fn holds_more<Symbol: Key + Owned + Copy>(
 }
 
 spec fn Counts.would_overflow(self, more_sequences: Int, more_symbols: Int) -> Bool {
-  max(@sequence_count + more_sequences, @windows.ended + @windows.continued + more_symbols)
-    >= 1 << 63
+  max(@sequence_count + more_sequences, total_symbols(@sequences) + more_symbols) >= 1 << 63
 }
 
 spec fn Pruned.is_copy_of(self, counts: Counts<Symbol>) -> Bool {

@@ -58,6 +58,10 @@ pub spec fn total_count<Symbol: Key + Owned + Copy>(
     .sum(entry => entry.value * times_followed(entry.key, context, symbol, entry.key.size))
 }
 
+pub spec fn total_symbols<Symbol: Key + Owned + Copy>(held: Map<List<Symbol>, Int>) -> Int {
+  held.entry_list().sum(entry => entry.value * entry.key.size)
+}
+
 // Wherever a symbol follows a context, it also follows that context's ending.
 proof fn ending_is_followed_too<Symbol: Key + Owned + Copy>(
   sequence: [Symbol],

@@ -101,10 +101,11 @@ pub spec fn has_gained<Symbol: Key + Owned + Copy>(
   end: Int,
   times: Int,
 ) -> Bool {
-  (every path: List<Symbol> {
-    after.copies_of(path)
-      == before.copies_of(path) + times * copies(sequence, max_context, path, end)
-  })
+  after.ended + after.continued == before.ended + before.continued + times * end
+    and (every path: List<Symbol> {
+      after.copies_of(path)
+        == before.copies_of(path) + times * copies(sequence, max_context, path, end)
+    })
     and (every context: List<Symbol> {
       after.going_past(context)
         == before.going_past(context)
