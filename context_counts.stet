@@ -61,6 +61,7 @@ Overflow is Shown {
 }
 
 pub fn Counts.new(max_context: Size) -> Counts<Symbol> {
+  claim never panics
   claim result.max_context == max_context
   claim every sequence: List<Symbol> { result.times_held(sequence) == 0 }
 
@@ -69,6 +70,8 @@ pub fn Counts.new(max_context: Size) -> Counts<Symbol> {
 
 // Counts each symbol of a sequence as a follower of the contexts that end just before it.
 pub fn Counts.add(edit self, sequence: [Symbol]) fails Overflow {
+  claim never panics except ["deep recursion"]
+  claim terminates
   claim fails == (old self).would_overflow(1, sequence.size)
   claim if succeeds { holds_more(old self, self, sequence, 1) } else { identical(self, old self) }
 
@@ -80,6 +83,8 @@ pub fn Counts.add(edit self, sequence: [Symbol]) fails Overflow {
 // They're counted up to this trie's max_context, whatever the other's is. A failure changes
 // nothing.
 pub fn Counts.merge(edit self, other: Counts<Symbol>) fails Overflow {
+  claim never panics except ["deep recursion"]
+  claim terminates
   claim fails == (old self).would_overflow(other.sequence_count, total_symbols(other.sequences))
   claim if fails { identical(self, old self) }
   claim @max_context == old @max_context
@@ -90,7 +95,21 @@ pub fn Counts.merge(edit self, other: Counts<Symbol>) fails Overflow {
   }
 
   if not @has_room(other.sequence_count, other.symbol_count()) { fail Overflow {} }
-  for sequence, times in other.sequences { @add_times(sequence, times) }
+  for sequence, times in other.sequences {
+    // What's held and what's still to come add up to the totals that were found to fit.
+    invariant @sequence_count + _rest.entry_list().sum(entry => entry.value)
+      == old @sequence_count + other.sequence_count
+    invariant total_symbols(@sequences)
+        + _rest.entry_list().sum(entry => entry.value * entry.key.size)
+      == total_symbols(old @sequences) + total_symbols(other.sequences)
+    invariant @max_context == old @max_context
+    invariant every key: List<Symbol> {
+      @times_held(key) + (_rest.get(key) else 0)
+        == (old self).times_held(key) + other.times_held(key)
+    }
+
+    @add_times(sequence, times)
+  }
 }
 
 // No count is larger than both of these totals, so if they fit, they all do.
@@ -100,7 +119,9 @@ fn Counts.has_room(self, more_sequences: Int, more_symbols: Int) -> Bool {
 }
 
 fn Counts.add_times(edit self, sequence: [Symbol], times: Int) {
-  proved require times > 0
+  proved require times > 0, not @would_overflow(times, times * sequence.size)
+  claim @sequence_count == old @sequence_count + times
+  claim total_symbols(@sequences) == total_symbols(old @sequences) + times * sequence.size
   claim holds_more(old self, self, sequence, times)
 
   @sequence_count += times
@@ -111,6 +132,8 @@ fn Counts.add_times(edit self, sequence: [Symbol], times: Int) {
 
 // Undoes one add of this sequence. If it isn't held, this fails and changes nothing.
 pub fn Counts.remove(edit self, sequence: [Symbol]) fails NotAdded {
+  claim never panics except ["deep recursion"]
+  claim terminates
   claim fails == ((old self).times_held(sequence) == 0)
   claim if succeeds { holds_more(old self, self, sequence, -1) } else { identical(self, old self) }
 
@@ -122,10 +145,15 @@ pub fn Counts.remove(edit self, sequence: [Symbol]) fails NotAdded {
 }
 
 // How many times this whole sequence has been added and not removed.
-pub fn Counts.times_held(self, sequence: [Symbol]) -> Int { @sequences.get(sequence) else 0 }
+pub fn Counts.times_held(self, sequence: [Symbol]) -> Int {
+  claim never panics
+
+  @sequences.get(sequence) else 0
+}
 
 // The number of symbols in all the sequences that are held, counting repeats.
 pub fn Counts.symbol_count(self) -> Int {
+  claim never panics
   claim result == total_symbols(@sequences)
 
   @windows.count()
@@ -134,6 +162,8 @@ pub fn Counts.symbol_count(self) -> Int {
 // How often the symbol came right after exactly this context, with no falling back. It's 0 for a
 // context that's longer than max_context.
 pub fn Counts.count(self, context: [Symbol], symbol: Symbol) -> Int {
+  claim never panics except ["deep recursion"]
+  claim terminates
   claim result
     == if context.size <= @max_context { total_count(@sequences, context, symbol) } else { 0 }
 
@@ -145,6 +175,9 @@ pub fn Counts.count(self, context: [Symbol], symbol: Symbol) -> Int {
 // follows. Returns none if even that has too little evidence. An ending with no followers is never
 // used.
 pub fn Counts.lookup(self, history: [Symbol], min_evidence: Int = 1) -> Prediction<Symbol>? {
+  claim never panics except ["deep recursion"]
+  claim terminates
+
   // The answer is about an ending that has enough evidence.
   claim if result is some(next) {
     next.context_size <= min(@max_context, history.size)
@@ -221,12 +254,17 @@ Pruned is Equal
 
 // The trie's count when the copy was made, or 0 if that entry was dropped.
 pub fn Pruned.count(self, context: [Symbol], symbol: Symbol) -> Int {
+  claim never panics except ["deep recursion"]
+  claim terminates
+
   @windows.count_after(context, symbol)
 }
 
 // Like Counts.lookup, but it also falls back from an ending whose followers were all dropped. The
 // evidence still includes dropped followers, so pruning doesn't make the others look likelier.
 pub fn Pruned.lookup(self, history: [Symbol], min_evidence: Int = 1) -> Prediction<Symbol>? {
+  claim never panics except ["deep recursion"]
+  claim terminates
   claim prediction.is_right(result, @windows, @max_context, history, min_evidence)
 
   prediction.lookup(@windows, @max_context, history, min_evidence)

@@ -38,10 +38,16 @@ pub fn lookup<Symbol: Key + Owned + Copy>(
 pub fn Prediction.evidence(self) -> Int { @node.continued }
 
 // How many times this symbol followed the context.
-pub fn Prediction.count(self, symbol: Symbol) -> Int { @node.child_count(symbol) }
+pub fn Prediction.count(self, symbol: Symbol) -> Int {
+  claim never panics
+  claim result == @node.going_on([], symbol)
+
+  @node.child_count(symbol)
+}
 
 // Every follower with its count. There's at least one, and their order means nothing.
 pub fn Prediction.followers(self) -> Map<Symbol, Int> {
+  claim never panics
   claim every symbol: Symbol {
     result.get(symbol) == if @count(symbol) > 0 { some(@count(symbol)) } else { none }
   }

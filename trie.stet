@@ -10,7 +10,7 @@ pub type Node<Symbol: Key + Owned + Copy> {
   pub readonly continued: Int = 0,
   pub readonly children: Map<Symbol, Node<Symbol>> = Map(),
 }
-  claim @ended >= 0 and @continued >= 0
+  claim @ended >= 0 and @continued >= 0 and @ended + @continued <= Int.max_value()
   claim every _, child in @children { child.ended + child.continued > 0 }
   // The two are equal, except where children have been pruned.
   claim @continued >= @children.values().sum(child => child.ended + child.continued)
@@ -48,7 +48,8 @@ pub fn Node.count_after(self, prefix: [Symbol], symbol: Symbol) -> Int {
 
 // Adds a path, the given number of times.
 pub fn Node.add(edit self, path: [Symbol], times: Int) {
-  proved require times > 0
+  proved require times > 0, @ended + @continued + times <= Int.max_value()
+  claim never panics except ["deep recursion"]
   decreases path.size
   claim terminates
   claim @ended + @continued == old @ended + old @continued + times
@@ -69,6 +70,7 @@ pub fn Node.add(edit self, path: [Symbol], times: Int) {
 // bag is the same as one that never had the path.
 pub fn Node.remove(edit self, path: [Symbol]) {
   proved require @copies_of(path) > 0
+  claim never panics except ["deep recursion"]
   decreases path.size
   claim terminates
   claim @ended + @continued == old @ended + old @continued - 1
