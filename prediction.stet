@@ -65,6 +65,10 @@ pub fn Prediction.best<Symbol: Key + Owned + Copy + Ordered>(
   self,
   limit: Size,
 ) -> List<Follower<Symbol>> {
+  claim never panics
+  claim terminates
+  claim @has_as_best(result, limit, (a, b) => a < b)
+
   @best_with(limit, (a, b) => a < b)
 }
 
@@ -75,6 +79,10 @@ pub fn Prediction.best_by<Symbol: Key + Owned + Copy, K: Ordered>(
   limit: Size,
   key: fn(Symbol) -> K,
 ) -> List<Follower<Symbol>> {
+  claim never panics
+  claim terminates
+  claim @has_as_best(result, limit, (a, b) => key(a) < key(b))
+
   @best_with(limit, (a, b) => key(a) < key(b))
 }
 
@@ -83,36 +91,47 @@ fn Prediction.best_with(
   limit: Size,
   before: fn(Symbol, Symbol) -> Bool,
 ) -> List<Follower<Symbol>> {
-  children = @node.children
+  claim @has_as_best(result, limit, before)
 
   // The empty context is followed by the whole vocabulary, so this avoids sorting or copying it.
-  // The heap has the positions of the best children so far, with the worst of them on top.
-  var kept = Heap<Int>()
-  for at in 0..children.size {
+  // The heap has the best followers so far, with the worst of them on top.
+  var kept = Heap<Candidate<Symbol>>()
+  for symbol, child in @node.children {
+    invariant kept.size <= limit
+    invariant every held in kept.items() {
+      held.count == @count(held.symbol) and held.count > 0 and not _rest.has(held.symbol)
+    }
+
+    invariant kept.items().all_distinct(held => held.symbol)
+    invariant is_heap(kept.items(), (a, b) => b.outranks(a, before))
+    invariant every other: Symbol {
+      if @count(other) > 0
+          and not _rest.has(other)
+          and not (any held in kept.items() { held.symbol == other }) {
+        kept.size == limit and every held in kept.items() {
+          not is_ahead(other, @count(other), held.symbol, held.count, before)
+        }
+      }
+    }
+
+    candidate = Candidate { symbol, count: child.count() }
     if kept.size < limit {
-      kept.push(at, (a, b) => outranks(children, b, a, before))
-    } else if kept.peek() is some(worst) and outranks(children, at, worst, before) {
-      kept.replace_first(at, (a, b) => outranks(children, b, a, before))
+      kept.push(candidate, (a, b) => b.outranks(a, before))
+    } else if kept.peek() is some(worst) and candidate.outranks(worst, before) {
+      kept.replace_first(candidate, (a, b) => b.outranks(a, before))
     }
   }
 
-  var positions = kept.into_list()
-  positions.sort_with((a, b) => outranks(children, a, b, before))
-  positions.map(at => Follower {
-    symbol: children.key_at(at),
-    count: children.value_at(at).count(),
-  })
+  var ranked = kept.into_list()
+  ranked.sort_with((a, b) => a.outranks(b, before))
+  ranked.map(each => Follower { symbol: each.symbol, count: each.count })
 }
 
-// Whether the child at position a is a better suggestion than the one at position b.
-fn outranks<Symbol: Key + Owned + Copy>(
-  children: Map<Symbol, Node<Symbol>>,
-  a: Int,
-  b: Int,
-  before: fn(Symbol, Symbol) -> Bool,
-) -> Bool {
-  lead = children.value_at(a).count() - children.value_at(b).count()
-  if lead != 0 { lead > 0 } else { before(children.key_at(a), children.key_at(b)) }
+// A follower whose symbol hasn't been copied.
+type Candidate<Symbol> { symbol: read Symbol, count: Int }
+
+fn Candidate.outranks(self, other: Candidate<Symbol>, before: fn(Symbol, Symbol) -> Bool) -> Bool {
+  if @count != other.count { @count > other.count } else { before(@symbol, other.symbol) }
 }
 
 // The claims above are written in terms of these definitions, which are never compiled.
@@ -147,5 +166,41 @@ pub spec fn is_right<Symbol: Key + Owned + Copy>(
     })
     and every size in next.context_size + 1..longest + 1 {
       not is_usable(windows, history[history.size - size..], min_evidence)
+    }
+}
+
+// Whether one follower belongs ahead of another, by count and then by `before`.
+spec fn is_ahead<Symbol: Key + Owned + Copy>(
+  symbol: Symbol,
+  count: Int,
+  other: Symbol,
+  other_count: Int,
+  before: fn(Symbol, Symbol) -> Bool,
+) -> Bool {
+  count > other_count or (count == other_count and before(symbol, other))
+}
+
+// Whether a list has up to `limit` different followers with their true counts, in order, and leaves
+// one out only if it's full of others that are at least as good.
+spec fn Prediction.has_as_best(
+  self,
+  best: [Follower<Symbol>],
+  limit: Int,
+  before: fn(Symbol, Symbol) -> Bool,
+) -> Bool {
+  best.size <= limit
+    and (every shown in best { shown.count == @count(shown.symbol) and shown.count > 0 })
+    and (every j in 0..best.size {
+      every i in 0..j {
+        best[i].symbol != best[j].symbol
+          and not is_ahead(best[j].symbol, best[j].count, best[i].symbol, best[i].count, before)
+      }
+    })
+    and every symbol: Symbol {
+      if @count(symbol) > 0 and not (any shown in best { shown.symbol == symbol }) {
+        best.size == limit and every shown in best {
+          not is_ahead(symbol, @count(symbol), shown.symbol, shown.count, before)
+        }
+      }
     }
 }
