@@ -312,6 +312,25 @@ pub proof fn history_is_forgotten<Symbol: Key + Owned + Copy>(
   permutation_of_equal_maps(a.sequences, b.sequences)
 }
 
+// Two tries are == just when they have the same max_context and hold the same sequences. So one
+// that had a sequence removed is == to one that never had it.
+pub proof fn equal_if_they_hold_the_same<Symbol: Key + Owned + Copy>(
+  a: Counts<Symbol>,
+  b: Counts<Symbol>,
+) {
+  claim (a == b)
+    == (a.max_context == b.max_context
+      and every sequence: List<Symbol> { a.times_held(sequence) == b.times_held(sequence) })
+
+  if a.max_context == b.max_context
+      and every sequence: List<Symbol> { a.times_held(sequence) == b.times_held(sequence) } {
+    permutation_of_equal_maps(a.sequences, b.sequences)
+    windows_are_shallow(a)
+    windows_are_shallow(b)
+    trie.same_numbers_are_equal(a.windows, b.windows, 0)
+  }
+}
+
 // A longer context never has a higher count for a symbol than its shorter ending does.
 pub proof fn longer_is_never_higher<Symbol: Key + Owned + Copy>(
   counts: Counts<Symbol>,

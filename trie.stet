@@ -1,7 +1,7 @@
 // A bag of paths, which are lists of symbols. Paths that start the same way share their nodes, so
 // the bag can say at once how many start with a given prefix, and how those go on.
 
-part pruning
+part pruning, proofs/shape
 
 // A node stands for the prefix that leads to it. `ended` counts the paths that stop there, and
 // `continued` those that go on to a child.
@@ -124,6 +124,11 @@ pub spec fn Node.going_on(self, prefix: [Symbol], symbol: Symbol) -> Int {
 // none.
 pub spec fn Node.has_follower(self, prefix: [Symbol]) -> Bool {
   any symbol: Symbol { @going_on(prefix, symbol) > 0 }
+}
+
+// Whether no prefix is longer than a List can be, where `depth` is the size of this node's.
+pub spec fn Node.is_shallow(self, depth: Int) -> Bool {
+  0 <= depth <= 1 << 48 and every _, child in @children { child.is_shallow(depth + 1) }
 }
 
 pub spec fn goes_past<Symbol: Key + Owned + Copy>(path: [Symbol], prefix: [Symbol]) -> Bool {

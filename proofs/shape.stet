@@ -1,0 +1,77 @@
+// Lemmas that work out a tree's shape from the numbers that it gives for each prefix.
+
+part of trie
+
+// A tree is shallow if nothing goes past a prefix that's as long as a List can be.
+pub proof fn ends_in_time<Symbol: Key + Owned + Copy>(node: Node<Symbol>, depth: Int) {
+  require 0 <= depth <= 1 << 48
+  require every prefix: List<Symbol> {
+    if depth + prefix.size == 1 << 48 { node.going_past(prefix) == 0 }
+  }
+
+  decreases (1 << 48) - depth
+  claim node.is_shallow(depth)
+
+  prove every symbol, child in node.children { child.is_shallow(depth + 1) } by {
+    prove node.going_past([]) > 0
+    prove every prefix: List<Symbol> {
+      if depth + 1 + prefix.size == 1 << 48 { child.going_past(prefix) == 0 }
+    } by {
+      prove node.going_past([symbol] + prefix) == 0
+      prove node.going_past([symbol] + prefix) == child.going_past(prefix)
+    }
+
+    ends_in_time(child, depth + 1)
+  }
+}
+
+pub spec fn has_same_numbers<Symbol: Key + Owned + Copy>(
+  a: Node<Symbol>,
+  b: Node<Symbol>,
+  depth: Int,
+) -> Bool {
+  every prefix: List<Symbol> {
+    if depth + prefix.size <= 1 << 48 {
+      a.copies_of(prefix) == b.copies_of(prefix) and a.going_past(prefix) == b.going_past(prefix)
+    }
+  }
+}
+
+// Two trees that give the same numbers are equal, since neither keeps a node that no path reaches.
+pub proof fn same_numbers_are_equal<Symbol: Key + Owned + Copy>(
+  a: Node<Symbol>,
+  b: Node<Symbol>,
+  depth: Int,
+) {
+  require a.is_shallow(depth), b.is_shallow(depth), has_same_numbers(a, b, depth)
+  decreases (1 << 48) - depth
+  claim a == b
+
+  prove a.copies_of([]) == b.copies_of([]) and a.going_past([]) == b.going_past([])
+  prove every symbol, child in b.children { a.children.has(symbol) } by {
+    prove child.is_shallow(depth + 1)
+    prove a.copies_of([symbol]) == b.copies_of([symbol])
+      and a.going_past([symbol]) == b.going_past([symbol])
+  }
+
+  prove every symbol, child in a.children {
+    b.children.get(symbol) is some(twin) and child == twin
+  } by {
+    prove child.is_shallow(depth + 1)
+    prove a.copies_of([symbol]) == b.copies_of([symbol])
+      and a.going_past([symbol]) == b.going_past([symbol])
+    if b.children.get(symbol) is some(twin) {
+      prove every prefix: List<Symbol> {
+        if depth + 1 + prefix.size <= 1 << 48 {
+          child.copies_of(prefix) == twin.copies_of(prefix)
+            and child.going_past(prefix) == twin.going_past(prefix)
+        }
+      } by {
+        prove a.copies_of([symbol] + prefix) == b.copies_of([symbol] + prefix)
+        prove a.going_past([symbol] + prefix) == b.going_past([symbol] + prefix)
+      }
+
+      same_numbers_are_equal(child, twin, depth + 1)
+    }
+  }
+}
