@@ -208,7 +208,13 @@ pub fn Counts.lookup(self, history: [Symbol], min_evidence: Int = 1) -> Predicti
 
 // The number of entries, where an entry is one symbol's count after one context. It visits them
 // all.
-pub fn Counts.entry_count(self) -> Int { @windows.descendant_count() }
+pub fn Counts.entry_count(self) -> Int {
+  claim never panics except ["deep recursion", Node.descendant_count]
+  claim terminates
+  claim result == @windows.nodes_below()
+
+  @windows.descendant_count()
+}
 
 // Returns a read-only copy of the max_entries entries with the highest counts. Among equal counts
 // it prefers the shorter context, and then the smaller symbols, compared from the oldest.
@@ -271,7 +277,13 @@ pub fn Pruned.lookup(self, history: [Symbol], min_evidence: Int = 1) -> Predicti
 }
 
 // The number of entries that were kept. It visits them all.
-pub fn Pruned.entry_count(self) -> Int { @windows.descendant_count() }
+pub fn Pruned.entry_count(self) -> Int {
+  claim never panics except ["deep recursion", Node.descendant_count]
+  claim terminates
+  claim result == @windows.nodes_below()
+
+  @windows.descendant_count()
+}
 
 // The claims above are written in terms of these definitions, which are never compiled.
 
@@ -329,6 +341,37 @@ pub proof fn equal_if_they_hold_the_same<Symbol: Key + Owned + Copy>(
     windows_are_shallow(b)
     trie.same_numbers_are_equal(a.windows, b.windows, 0)
   }
+}
+
+// entry_count is the size of a list that has each context and symbol with a count once, and nothing
+// else.
+pub proof fn each_entry_counts_once<Symbol: Key + Owned + Copy>(
+  counts: Counts<Symbol>,
+  context: [Symbol],
+  symbol: Symbol,
+) {
+  spec entries = counts.windows.prefixes()
+  claim counts.entry_count() == entries.size and every entry in entries { entry.symbols.size > 0 }
+  claim entries.count(entry => entry.symbols == context + [symbol])
+    == Int(counts.count(context, symbol) > 0)
+
+  trie.a_prefix_for_each_node(counts.windows, counts.windows.children.size)
+  trie.each_is_listed_once(counts.windows, context, symbol)
+}
+
+// The same goes for a pruned copy.
+pub proof fn each_kept_entry_counts_once<Symbol: Key + Owned + Copy>(
+  small: Pruned<Symbol>,
+  context: [Symbol],
+  symbol: Symbol,
+) {
+  spec entries = small.windows.prefixes()
+  claim small.entry_count() == entries.size and every entry in entries { entry.symbols.size > 0 }
+  claim entries.count(entry => entry.symbols == context + [symbol])
+    == Int(small.count(context, symbol) > 0)
+
+  trie.a_prefix_for_each_node(small.windows, small.windows.children.size)
+  trie.each_is_listed_once(small.windows, context, symbol)
 }
 
 // A longer context never has a higher count for a symbol than its shorter ending does.

@@ -28,8 +28,16 @@ pub fn Node.pruned(self, budget: Size, before: fn(Symbol, Symbol) -> Bool) -> No
 
 // The number of nodes below this one.
 pub fn Node.descendant_count(self) -> Int {
+  claim result == @nodes_below()
+
   var count = @children.size
-  for _, child in @children { count += child.descendant_count() }
+  proof nodes_add_up(self, @children.size)
+  for _, child in @children {
+    invariant count + _rest.entry_list().sum(entry => entry.value.nodes_below()) == @nodes_below()
+
+    count += child.descendant_count()
+  }
+
   count
 }
 

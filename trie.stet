@@ -126,6 +126,33 @@ pub spec fn Node.has_follower(self, prefix: [Symbol]) -> Bool {
   any symbol: Symbol { @going_on(prefix, symbol) > 0 }
 }
 
+pub spec fn Node.nodes_below(self) -> Int { @nodes_before(@children.size) }
+
+// The same, for just the children that come before a position.
+spec fn Node.nodes_before(self, end: Int) -> Int {
+  claim result >= 0
+
+  if end <= 0 or end > @children.size { return 0 }
+  child = @children.value_at(end - 1)
+  @nodes_before(end - 1) + 1 + child.nodes_before(child.children.size)
+}
+
+pub spec data Prefix<Symbol: Key + Owned + Copy> { symbols: List<Symbol> }
+
+// The prefix of every node below this one.
+pub spec fn Node.prefixes(self) -> [Prefix<Symbol>] { @prefixes_before(@children.size) }
+
+// The same, for just the children that come before a position.
+spec fn Node.prefixes_before(self, end: Int) -> [Prefix<Symbol>] {
+  if end <= 0 or end > @children.size { return [] }
+  symbol = @children.key_at(end - 1)
+  child = @children.value_at(end - 1)
+  @prefixes_before(end - 1)
+    + [Prefix { symbols: [symbol] }]
+    + child.prefixes_before(child.children.size)
+      .map(rest => Prefix { symbols: [symbol] + rest.symbols })
+}
+
 // Whether no prefix is longer than a List can be, where `depth` is the size of this node's.
 pub spec fn Node.is_shallow(self, depth: Int) -> Bool {
   0 <= depth <= 1 << 48 and every _, child in @children { child.is_shallow(depth + 1) }

@@ -75,3 +75,92 @@ pub proof fn same_numbers_are_equal<Symbol: Key + Owned + Copy>(
     }
   }
 }
+
+proof fn nodes_add_up<Symbol: Key + Owned + Copy>(node: Node<Symbol>, end: Int) {
+  require 0 <= end <= node.children.size
+  decreases end
+  claim node.nodes_before(end)
+    == node.children.entry_list()[..end].sum(entry => 1 + entry.value.nodes_below())
+
+  if end > 0 { nodes_add_up(node, end - 1) }
+}
+
+pub proof fn a_prefix_for_each_node<Symbol: Key + Owned + Copy>(node: Node<Symbol>, end: Int) {
+  require 0 <= end <= node.children.size
+  claim node.prefixes_before(end).size == node.nodes_before(end)
+  claim every prefix in node.prefixes_before(end) { prefix.symbols.size > 0 }
+
+  if end > 0 {
+    child = node.children.value_at(end - 1)
+    a_prefix_for_each_node(node, end - 1)
+    a_prefix_for_each_node(child, child.children.size)
+  }
+}
+
+pub proof fn each_is_listed_once<Symbol: Key + Owned + Copy>(
+  node: Node<Symbol>,
+  prefix: [Symbol],
+  symbol: Symbol,
+) {
+  decreases prefix.size
+  claim node.prefixes().count(found => found.symbols == prefix + [symbol])
+    == Int(node.going_on(prefix, symbol) > 0)
+
+  first = prefix.first() else symbol
+  rest = (prefix + [symbol])[1..]
+  prove prefix + [symbol] == [first] + rest
+  listed_under(node, node.children.size, first, rest)
+  if node.children.get(first) is some(child) {
+    if prefix.is_empty() {
+      a_prefix_for_each_node(child, child.children.size)
+    } else {
+      each_is_listed_once(child, prefix[1..], symbol)
+      prove rest == prefix[1..] + [symbol]
+    }
+  }
+}
+
+proof fn listed_under<Symbol: Key + Owned + Copy>(
+  node: Node<Symbol>,
+  end: Int,
+  first: Symbol,
+  rest: [Symbol],
+) {
+  require 0 <= end <= node.children.size
+  decreases end
+  claim node.prefixes_before(end).count(found => found.symbols == [first] + rest)
+    == if node.children.position(first) is some(at) and at < end {
+      Int(rest.size == 0)
+        + node.children.value_at(at).prefixes().count(found => found.symbols == rest)
+    } else {
+      0
+    }
+
+  if end > 0 {
+    listed_under(node, end - 1, first, rest)
+    listed_after(
+      node.children.value_at(end - 1).prefixes(),
+      node.children.key_at(end - 1),
+      first,
+      rest,
+    )
+  }
+}
+
+proof fn listed_after<Symbol: Key + Owned + Copy>(
+  prefixes: [Prefix<Symbol>],
+  key: Symbol,
+  first: Symbol,
+  rest: [Symbol],
+) {
+  decreases prefixes.size
+  claim prefixes
+      .map(more => Prefix { symbols: [key] + more.symbols })
+      .count(found => found.symbols == [first] + rest)
+    == if key == first { prefixes.count(found => found.symbols == rest) } else { 0 }
+
+  if prefixes.last() is some(last) {
+    listed_after(prefixes[..prefixes.size - 1], key, first, rest)
+    prove ([key] + last.symbols == [first] + rest) == (key == first and last.symbols == rest)
+  }
+}
