@@ -222,7 +222,10 @@ pub fn Counts.pruned<Symbol: Key + Owned + Copy + Ordered>(
   self,
   max_entries: Size,
 ) -> Pruned<Symbol> {
+  claim never panics except ["deep recursion"]
+  claim terminates
   claim result.is_copy_of(self)
+  claim result.entry_count() == min(max_entries, @entry_count())
 
   @pruned_with(max_entries, (a, b) => a < b)
 }
@@ -234,7 +237,10 @@ pub fn Counts.pruned_by<Symbol: Key + Owned + Copy, K: Ordered>(
   max_entries: Size,
   key: fn(Symbol) -> K,
 ) -> Pruned<Symbol> {
+  claim never panics except ["deep recursion"]
+  claim terminates
   claim result.is_copy_of(self)
+  claim result.entry_count() == min(max_entries, @entry_count())
 
   @pruned_with(max_entries, (a, b) => key(a) < key(b))
 }
@@ -244,8 +250,10 @@ fn Counts.pruned_with(
   max_entries: Size,
   before: fn(Symbol, Symbol) -> Bool,
 ) -> Pruned<Symbol> {
+  claim result.windows.nodes_below() == min(max_entries, @windows.nodes_below())
   claim result.is_copy_of(self)
 
+  proof windows_are_shallow(self)
   Pruned { max_context: @max_context, windows: @windows.pruned(max_entries, before) }
 }
 

@@ -20,6 +20,8 @@ data Cutoff { tier: Tier, room: Int }
 // still include the paths that went on to a dropped node. `before` settles ties, so that the copy
 // doesn't depend on the order in which paths were added and removed.
 pub fn Node.pruned(self, budget: Size, before: fn(Symbol, Symbol) -> Bool) -> Node<Symbol> {
+  proved require @is_shallow(0)
+  claim result.nodes_below() == min(budget, @nodes_below())
   claim keeps_the_commonest(self, result)
 
   var cutoff = @cutoff_for(budget)
@@ -42,14 +44,33 @@ pub fn Node.descendant_count(self) -> Int {
 }
 
 fn Node.cutoff_for(self, budget: Size) -> Cutoff {
+  proved require @is_shallow(0)
+  claim result.room >= 0
+  claim @nodes_above(result.tier, 0) + min(result.room, @nodes_in(result.tier, 0))
+    == min(budget, @nodes_below())
+
   var census = Map<Tier, Int>()
   @count_tiers(edit census, 0)
   var tiers = census.keys(), room: Int = budget
   tiers.sort_with((a, b) => a.outranks(b))
-  for tier in tiers {
+  proof {
+    tiers_are_bounded(self, 0)
+    prove lists_the_tiers(self, tiers)
+  }
+
+  for at, tier in tiers {
+    invariant room >= 0 and room == budget - @nodes_down_to(tier_before(tiers, at))
+
+    proof {
+      next_tier_follows(self, tiers, at)
+      tiers_fit(self, tier, 0)
+    }
+
     if census[tier] > room { return Cutoff { tier, room } }
     room -= census[tier]
   }
+
+  proof next_tier_follows(self, tiers, tiers.size)
 
   // Everything fits, and every node outranks this tier.
   Cutoff { tier: Tier { count: 0, size: 0 }, room: 0 }
@@ -57,7 +78,26 @@ fn Node.cutoff_for(self, budget: Size) -> Cutoff {
 
 // Here and below, `depth` is the size of this node's prefix.
 fn Node.count_tiers(self, edit census: Map<Tier, Int>, depth: Int) {
+  proved require @is_shallow(depth)
+  decreases (1 << 48) - depth
+  claim never panics except ["deep recursion"]
+  claim terminates
+  claim every tier: Tier {
+    census.get(tier) == counted(old census, tier, @nodes_in(tier, depth))
+  }
+
   for _, child in @children {
+    invariant every tier: Tier {
+      census.get(tier) == counted(
+        old census,
+        tier,
+        @nodes_in(tier, depth)
+          - _rest.entry_list().sum(entry => entry.value.share_in(tier, depth + 1)),
+      )
+        and @nodes_in(tier, depth)
+          >= _rest.entry_list().sum(entry => entry.value.share_in(tier, depth + 1))
+    }
+
     census.increment(Tier { count: child.count(), size: depth + 1 })
     child.count_tiers(edit census, depth + 1)
   }
@@ -69,6 +109,12 @@ fn Node.copy_down_to(
   depth: Int,
   before: fn(Symbol, Symbol) -> Bool,
 ) -> Node<Symbol> {
+  proved require @is_shallow(depth), cutoff.room >= 0
+  decreases (1 << 48) - depth
+  claim never panics except ["deep recursion"]
+  claim terminates
+  claim cutoff.room == max(old cutoff.room - @nodes_in(cutoff.tier, depth), 0)
+  claim result.nodes_below() == @nodes_above(cutoff.tier, depth) + old cutoff.room - cutoff.room
   claim result.ended == @ended and result.continued == @continued
   claim cutoff.tier == old cutoff.tier
   claim is_cut_at(self, result, cutoff.tier, depth)
@@ -76,6 +122,7 @@ fn Node.copy_down_to(
   var candidates = @symbols_down_to(cutoff.tier, depth)
   candidates.sort_with(before)
   var children = Map<Symbol, Node<Symbol>>()
+  proof candidates_have_it_all(self, candidates, cutoff.tier, depth)
   for at, symbol in candidates {
     invariant cutoff.tier == old cutoff.tier
     invariant every key, kept in children { @is_cut_child(key, kept, cutoff.tier, depth) }
@@ -83,7 +130,21 @@ fn Node.copy_down_to(
       children.has(key) or not @child_is_above(key, cutoff.tier, depth)
     }
 
+    invariant every key, _ in children { candidates[..at].has(key) }
+    invariant cutoff.room >= 0
+    invariant cutoff.room == max(
+      old cutoff.room - candidates[..at].sum(key => @child_in(key, old cutoff.tier, depth)),
+      0,
+    )
+    invariant children.entry_list().sum(entry => 1 + entry.value.nodes_below())
+      == candidates[..at].sum(key => @child_above(key, old cutoff.tier, depth))
+        + old cutoff.room
+        - cutoff.room
+
     child = @children[symbol]
+    prove not children.has(symbol)
+    prove child.is_shallow(depth + 1)
+    proof descendants_rank_lower(child, cutoff.tier, depth + 1)
     if cutoff.tier == (Tier { count: child.count(), size: depth + 1 }) {
       if cutoff.room == 0 { continue }
       cutoff.room -= 1
@@ -93,13 +154,20 @@ fn Node.copy_down_to(
   }
 
   proof some_children_count_less(SpecMap.of(@children), children.entry_list())
+  prove children.values().sum(child => child.ended + child.continued)
+    == children.entry_list().sum(entry => entry.value.ended + entry.value.continued)
+  prove @children.values().sum(child => child.ended + child.continued)
+    == @children.entry_list().sum(entry => entry.value.ended + entry.value.continued)
   pruned = Node { ended: @ended, continued: @continued, children }
+  proof nodes_add_up(pruned, pruned.children.size)
   proof cut_children_make_a_cut(self, pruned, cutoff.tier, depth)
   pruned
 }
 
 // The symbols of the children that are in the tier or above it.
 fn Node.symbols_down_to(self, tier: Tier, depth: Int) -> List<Symbol> {
+  proved require @is_shallow(depth)
+  claim result.all_distinct(key => key)
   claim every key: Symbol { result.has(key) == @child_reaches(key, tier, depth) }
 
   var symbols = List<Symbol>()

@@ -1,0 +1,231 @@
+// Why a pruned copy has just as many nodes as its budget allows. The census says how many nodes are
+// in each tier, the cutoff leaves room for the right number, and the copy takes that many.
+
+part of trie
+
+// How many nodes below this one are in the tier. No tree goes deeper than this looks.
+spec fn Node.nodes_in(self, tier: Tier, depth: Int) -> Int {
+  decreases (1 << 48) - depth
+  claim result >= 0
+
+  if depth >= 1 << 48 { return 0 }
+  @children.entry_list()
+    .sum(entry => Int(entry.value.is_in(tier, depth + 1)) + entry.value.nodes_in(tier, depth + 1))
+}
+
+// How many of them outrank it.
+spec fn Node.nodes_above(self, tier: Tier, depth: Int) -> Int {
+  decreases (1 << 48) - depth
+  claim result >= 0
+
+  if depth >= 1 << 48 { return 0 }
+  @children.entry_list().sum(
+    entry => Int(entry.value.is_over(tier, depth + 1)) + entry.value.nodes_above(tier, depth + 1)
+  )
+}
+
+spec fn Node.is_in(self, tier: Tier, depth: Int) -> Bool {
+  @ended + @continued == tier.count and depth == tier.size
+}
+
+spec fn Node.is_over(self, tier: Tier, depth: Int) -> Bool {
+  is_above(@ended + @continued, depth, tier.count, tier.size)
+}
+
+// The same counts, but including this node.
+spec fn Node.share_in(self, tier: Tier, depth: Int) -> Int {
+  Int(@is_in(tier, depth)) + @nodes_in(tier, depth)
+}
+
+spec fn Node.share_above(self, tier: Tier, depth: Int) -> Int {
+  Int(@is_over(tier, depth)) + @nodes_above(tier, depth)
+}
+
+spec fn Node.child_in(self, symbol: Symbol, tier: Tier, depth: Int) -> Int {
+  if @children.get(symbol) is some(child) { child.share_in(tier, depth + 1) } else { 0 }
+}
+
+spec fn Node.child_above(self, symbol: Symbol, tier: Tier, depth: Int) -> Int {
+  if @children.get(symbol) is some(child) { child.share_above(tier, depth + 1) } else { 0 }
+}
+
+spec fn Node.nodes_down_to(self, tier: Tier) -> Int { @nodes_above(tier, 0) + @nodes_in(tier, 0) }
+
+// A tier's entry in a census after more of its nodes are counted. Map.increment stops at the
+// largest Int.
+spec fn counted(census: Map<Tier, Int>, tier: Tier, more: Int) -> Int? {
+  if more == 0 {
+    census.get(tier)
+  } else {
+    some(min((census.get(tier) else 0) + more, Int.max_value()))
+  }
+}
+
+spec fn is_higher(a: Tier, b: Tier) -> Bool { is_above(a.count, a.size, b.count, b.size) }
+
+// Whether a list has just the tiers that have nodes, highest first.
+spec fn lists_the_tiers<Symbol: Key + Owned + Copy>(root: Node<Symbol>, tiers: [Tier]) -> Bool {
+  (every tier: Tier { tiers.has(tier) == (root.nodes_in(tier, 0) > 0) })
+    and every j in 0..tiers.size {
+      every i in 0..j { is_higher(tiers[i], tiers[j]) }
+    }
+}
+
+// Before the first tier comes one that outranks every node, and after the last, one that every node
+// outranks.
+spec fn tier_before(tiers: [Tier], at: Int) -> Tier {
+  if 0 < at <= tiers.size { tiers[at - 1] } else { Tier { count: Int.max_value(), size: 0 } }
+}
+
+spec fn tier_at(tiers: [Tier], at: Int) -> Tier {
+  if 0 <= at < tiers.size { tiers[at] } else { Tier { count: 0, size: 0 } }
+}
+
+proof fn tiers_are_bounded<Symbol: Key + Owned + Copy>(node: Node<Symbol>, depth: Int) {
+  require node.is_shallow(depth)
+  decreases (1 << 48) - depth
+  claim node.nodes_above(Tier { count: Int.max_value(), size: 0 }, depth) == 0
+  claim node.nodes_in(Tier { count: Int.max_value(), size: 0 }, depth) == 0
+  claim node.nodes_above(Tier { count: 0, size: 0 }, depth) == node.nodes_below()
+
+  tiers_fit(node, Tier { count: Int.max_value(), size: 0 }, depth)
+  nodes_add_up(node, node.children.size)
+  prove every entry in node.children.entry_list() {
+    entry.value.is_shallow(depth + 1)
+      and entry.value.share_above(Tier { count: Int.max_value(), size: 0 }, depth + 1) == 0
+      and entry.value.share_above(Tier { count: 0, size: 0 }, depth + 1)
+        == 1 + entry.value.nodes_below()
+  } by {
+    tiers_are_bounded(entry.value, depth + 1)
+  }
+}
+
+proof fn tiers_fit<Symbol: Key + Owned + Copy>(node: Node<Symbol>, tier: Tier, depth: Int) {
+  require node.is_shallow(depth)
+  decreases (1 << 48) - depth
+  claim node.nodes_above(tier, depth) + node.nodes_in(tier, depth) <= node.nodes_below()
+  claim if tier.count <= 0 or tier.size <= 0 { node.nodes_in(tier, depth) == 0 }
+
+  nodes_add_up(node, node.children.size)
+  prove every entry in node.children.entry_list() {
+    entry.value.is_shallow(depth + 1)
+      and entry.value.share_above(tier, depth + 1) + entry.value.share_in(tier, depth + 1)
+        <= 1 + entry.value.nodes_below()
+      and if tier.count <= 0 or tier.size <= 0 { entry.value.share_in(tier, depth + 1) == 0 }
+  } by {
+    tiers_fit(entry.value, tier, depth + 1)
+  }
+}
+
+// If no node is between two tiers, then those above the lower are those in the higher or above it.
+proof fn nothing_between<Symbol: Key + Owned + Copy>(
+  node: Node<Symbol>,
+  high: Tier,
+  low: Tier,
+  depth: Int,
+) {
+  require depth >= 0, is_higher(high, low)
+  require every tier: Tier {
+    if is_higher(high, tier) and is_higher(tier, low) { node.nodes_in(tier, depth) == 0 }
+  }
+
+  decreases (1 << 48) - depth
+  claim node.nodes_above(low, depth) == node.nodes_above(high, depth) + node.nodes_in(high, depth)
+
+  if depth < 1 << 48 {
+    prove every entry in node.children.entry_list() {
+      entry.value.share_above(low, depth + 1)
+        == entry.value.share_above(high, depth + 1) + entry.value.share_in(high, depth + 1)
+    } by {
+      prove every tier: Tier {
+        entry.value.share_in(tier, depth + 1) <= node.nodes_in(tier, depth)
+      }
+
+      prove node.nodes_in(
+        Tier { count: entry.value.ended + entry.value.continued, size: depth + 1 },
+        depth,
+      ) > 0
+      nothing_between(entry.value, high, low, depth + 1)
+    }
+  }
+}
+
+proof fn next_tier_follows<Symbol: Key + Owned + Copy>(root: Node<Symbol>, tiers: [Tier], at: Int) {
+  require root.is_shallow(0), lists_the_tiers(root, tiers), 0 <= at <= tiers.size
+  claim root.nodes_above(tier_at(tiers, at), 0) == root.nodes_down_to(tier_before(tiers, at))
+
+  prove every tier: Tier {
+    if tier.count <= 0 or tier.size <= 0 { root.nodes_in(tier, 0) == 0 }
+  } by {
+    tiers_fit(root, tier, 0)
+  }
+
+  prove every tier in tiers { root.nodes_in(tier, 0) > 0 }
+
+  nothing_between(root, tier_before(tiers, at), tier_at(tiers, at), 0)
+}
+
+// A node that doesn't outrank a tier has no descendant in it or above it.
+proof fn descendants_rank_lower<Symbol: Key + Owned + Copy>(
+  node: Node<Symbol>,
+  tier: Tier,
+  depth: Int,
+) {
+  decreases (1 << 48) - depth
+  claim node.is_over(tier, depth)
+    or (node.nodes_above(tier, depth) == 0 and node.nodes_in(tier, depth) == 0)
+
+  if depth < 1 << 48 and not node.is_over(tier, depth) {
+    prove every entry in node.children.entry_list() {
+      entry.value.share_above(tier, depth + 1) == 0 and entry.value.share_in(tier, depth + 1) == 0
+    } by {
+      prove entry.value.ended + entry.value.continued <= node.continued
+      descendants_rank_lower(entry.value, tier, depth + 1)
+    }
+  }
+}
+
+// So the children that reach the tier have all the nodes in it or above it.
+proof fn candidates_have_it_all<Symbol: Key + Owned + Copy>(
+  node: Node<Symbol>,
+  candidates: [Symbol],
+  tier: Tier,
+  depth: Int,
+) {
+  require node.is_shallow(depth), candidates.all_distinct(key => key)
+  require every key: Symbol { candidates.has(key) == node.child_reaches(key, tier, depth) }
+  claim candidates.sum(key => node.child_in(key, tier, depth)) == node.nodes_in(tier, depth)
+  claim candidates.sum(key => node.child_above(key, tier, depth)) == node.nodes_above(tier, depth)
+
+  prove every key, child in node.children {
+    child.is_shallow(depth + 1)
+      and (candidates.has(key)
+        or (child.share_in(tier, depth + 1) == 0 and child.share_above(tier, depth + 1) == 0))
+  } by {
+    descendants_rank_lower(child, tier, depth + 1)
+  }
+
+  sum_by_keys(SpecMap.of(node.children), candidates, child => child.share_in(tier, depth + 1))
+  sum_by_keys(SpecMap.of(node.children), candidates, child => child.share_above(tier, depth + 1))
+}
+
+proof fn sum_by_keys<Symbol: Key + Owned + Copy>(
+  children: SpecMap<Symbol, Node<Symbol>>,
+  keys: [Symbol],
+  share: fn(Node<Symbol>) -> Int,
+) {
+  require keys.all_distinct(key => key)
+  require every entry in children.entry_list() { keys.has(entry.key) or share(entry.value) == 0 }
+  decreases keys.size
+  claim keys.sum(key => if children.get(key) is some(child) { share(child) } else { 0 })
+    == children.entry_list().sum(entry => share(entry.value))
+
+  if keys.last() is some(last) {
+    sum_by_keys(children.without(last), keys[..keys.size - 1], share)
+    sum_same(
+      keys[..keys.size - 1],
+      key => if children.get(key) is some(child) { share(child) } else { 0 },
+      key => if children.without(last).get(key) is some(child) { share(child) } else { 0 },
+    )
+  }
+}
