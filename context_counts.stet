@@ -226,6 +226,7 @@ pub fn Counts.pruned<Symbol: Key + Owned + Copy + Ordered>(
   claim terminates
   claim result.is_copy_of(self)
   claim result.entry_count() == min(max_entries, @entry_count())
+  claim trie.keeps_the_first_ties(@windows, result.windows, (a, b) => a < b)
 
   @pruned_with(max_entries, (a, b) => a < b)
 }
@@ -241,6 +242,7 @@ pub fn Counts.pruned_by<Symbol: Key + Owned + Copy, K: Ordered>(
   claim terminates
   claim result.is_copy_of(self)
   claim result.entry_count() == min(max_entries, @entry_count())
+  claim trie.keeps_the_first_ties(@windows, result.windows, (a, b) => key(a) < key(b))
 
   @pruned_with(max_entries, (a, b) => key(a) < key(b))
 }
@@ -252,6 +254,7 @@ fn Counts.pruned_with(
 ) -> Pruned<Symbol> {
   claim result.windows.nodes_below() == min(max_entries, @windows.nodes_below())
   claim result.is_copy_of(self)
+  claim if trie.is_an_order(before) { trie.keeps_the_first_ties(@windows, result.windows, before) }
 
   proof windows_are_shallow(self)
   Pruned { max_context: @max_context, windows: @windows.pruned(max_entries, before) }

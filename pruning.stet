@@ -23,9 +23,12 @@ pub fn Node.pruned(self, budget: Size, before: fn(Symbol, Symbol) -> Bool) -> No
   proved require @is_shallow(0)
   claim result.nodes_below() == min(budget, @nodes_below())
   claim keeps_the_commonest(self, result)
+  claim if is_an_order(before) { keeps_the_first_ties(self, result, before) }
 
   var cutoff = @cutoff_for(budget)
-  @copy_down_to(edit cutoff, 0, before)
+  pruned = @copy_down_to(edit cutoff, 0, before)
+  proof ties_are_in_the_tier(self, pruned, cutoff.tier, before)
+  pruned
 }
 
 // The number of nodes below this one.
@@ -118,11 +121,15 @@ fn Node.copy_down_to(
   claim result.ended == @ended and result.continued == @continued
   claim cutoff.tier == old cutoff.tier
   claim is_cut_at(self, result, cutoff.tier, depth)
+  claim cutoff.room == 0 or has_all_ties(self, result, cutoff.tier, depth)
+  claim old cutoff.room > 0 or has_no_ties(self, result, cutoff.tier, depth)
+  claim has_first_ties(self, result, cutoff.tier, depth, before)
 
   var candidates = @symbols_down_to(cutoff.tier, depth)
   candidates.sort_with(before)
   var children = Map<Symbol, Node<Symbol>>()
   proof candidates_have_it_all(self, candidates, cutoff.tier, depth)
+  proof no_ties_yet(self, children, candidates, cutoff.tier, depth, cutoff.room, before)
   for at, symbol in candidates {
     invariant cutoff.tier == old cutoff.tier
     invariant every key, kept in children { @is_cut_child(key, kept, cutoff.tier, depth) }
@@ -140,17 +147,54 @@ fn Node.copy_down_to(
       == candidates[..at].sum(key => @child_above(key, old cutoff.tier, depth))
         + old cutoff.room
         - cutoff.room
+    invariant @ties_so_far(
+      children,
+      candidates,
+      at,
+      old cutoff.tier,
+      depth,
+      old cutoff.room,
+      cutoff.room,
+      before,
+    )
 
+    spec (earlier, room) = (children, cutoff.room)
     child = @children[symbol]
     prove not children.has(symbol)
     prove child.is_shallow(depth + 1)
     proof descendants_rank_lower(child, cutoff.tier, depth + 1)
     if cutoff.tier == (Tier { count: child.count(), size: depth + 1 }) {
-      if cutoff.room == 0 { continue }
+      if cutoff.room == 0 {
+        proof skipping_keeps_ties(
+          self,
+          children,
+          candidates,
+          at,
+          cutoff.tier,
+          depth,
+          old cutoff.room,
+          before,
+        )
+        continue
+      }
+
       cutoff.room -= 1
     }
 
     children[symbol] = child.copy_down_to(edit cutoff, depth + 1, before)
+    proof copying_keeps_ties(
+      self,
+      earlier,
+      children,
+      candidates,
+      at,
+      cutoff.tier,
+      depth,
+      old cutoff.room,
+      room,
+      cutoff.room,
+      before,
+    )
   }
 
   proof some_children_count_less(SpecMap.of(@children), children.entry_list())
@@ -161,6 +205,16 @@ fn Node.copy_down_to(
   pruned = Node { ended: @ended, continued: @continued, children }
   proof nodes_add_up(pruned, pruned.children.size)
   proof cut_children_make_a_cut(self, pruned, cutoff.tier, depth)
+  proof children_settle_ties(
+    self,
+    pruned,
+    candidates,
+    cutoff.tier,
+    depth,
+    old cutoff.room,
+    cutoff.room,
+    before,
+  )
   pruned
 }
 
@@ -238,6 +292,56 @@ pub spec fn keeps_the_commonest<Symbol: Key + Owned + Copy>(
               }
             }
           }
+      }
+    }
+  }
+}
+
+// Whether a sort can go by `before`, as it can by `<` and can't by `<=`.
+pub spec fn is_an_order<Symbol: Key + Owned + Copy>(before: fn(Symbol, Symbol) -> Bool) -> Bool {
+  every a: Symbol {
+    every b: Symbol {
+      not (before(a, b) and before(b, a))
+        and every c: Symbol { not before(a, c) or before(a, b) or before(b, c) }
+    }
+  }
+}
+
+// Whether one entry's symbols come before another's, at the oldest place where they differ.
+spec fn comes_first<Symbol: Key + Owned + Copy>(
+  prefix: [Symbol],
+  symbol: Symbol,
+  other: [Symbol],
+  follower: Symbol,
+  before: fn(Symbol, Symbol) -> Bool,
+) -> Bool {
+  decreases prefix.size
+
+  a = prefix.first() else symbol
+  b = other.first() else follower
+  if a != b { return before(a, b) }
+  prefix.size > 0
+    and other.size > 0
+    and comes_first(prefix[1..], symbol, other[1..], follower, before)
+}
+
+// Whether a copy that has an entry also has those of the same count and size that come before it.
+pub spec fn keeps_the_first_ties<Symbol: Key + Owned + Copy>(
+  whole: Node<Symbol>,
+  kept: Node<Symbol>,
+  before: fn(Symbol, Symbol) -> Bool,
+) -> Bool {
+  every prefix: List<Symbol> {
+    every symbol: Symbol {
+      every other: List<Symbol> {
+        every follower: Symbol {
+          if kept.going_on(prefix, symbol) > 0
+              and other.size == prefix.size
+              and whole.going_on(other, follower) == whole.going_on(prefix, symbol)
+              and comes_first(other, follower, prefix, symbol, before) {
+            kept.going_on(other, follower) > 0
+          }
+        }
       }
     }
   }

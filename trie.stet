@@ -1,7 +1,7 @@
 // A bag of paths, which are lists of symbols. Paths that start the same way share their nodes, so
 // the bag can say at once how many start with a given prefix, and how those go on.
 
-part pruning, proofs/shape, proofs/budget
+part pruning, proofs/shape, proofs/budget, proofs/ties
 
 // A node stands for the prefix that leads to it. `ended` counts the paths that stop there, and
 // `continued` those that go on to a child.
