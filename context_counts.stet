@@ -414,3 +414,39 @@ pub proof fn pruning_is_faithful<Symbol: Key + Owned + Copy>(
 
   longer_is_never_higher(counts, context, dropped, symbol)
 }
+
+// A pruned copy's lookup uses the longest ending that has enough evidence in the whole trie and a
+// follower left in the copy. It gives that evidence, and the copy's counts.
+pub proof fn pruned_lookup_is_faithful<Symbol: Key + Owned + Copy>(
+  counts: Counts<Symbol>,
+  small: Pruned<Symbol>,
+  history: [Symbol],
+  min_evidence: Int,
+  size: Size,
+  symbol: Symbol,
+) {
+  require small.is_copy_of(counts), size <= min(counts.max_context, history.size)
+  claim if small.lookup(history, min_evidence) is some(next) {
+    next.context_size <= min(counts.max_context, history.size)
+      and next.evidence() == total_evidence(counts.sequences, ending(history, next.context_size))
+      and next.evidence() >= min_evidence
+      and next.count(symbol) == small.count(ending(history, next.context_size), symbol)
+      and any follower: Symbol { next.count(follower) > 0 }
+  }
+
+  claim if small.count(ending(history, size), symbol) > 0
+      and total_evidence(counts.sequences, ending(history, size)) >= min_evidence {
+    small.lookup(history, min_evidence) is some(next) and next.context_size >= size
+  }
+
+  context = history[history.size - size..]
+  if small.count(ending(history, size), symbol) > 0 {
+    prove small.windows.going_on(context, symbol) > 0
+    prove small.windows.has_follower(context)
+    prove small.windows.going_past(context)
+      == total_evidence(counts.sequences, ending(history, size))
+    prove if small.windows.going_past(context) >= min_evidence {
+      prediction.is_usable(small.windows, context, min_evidence)
+    }
+  }
+}

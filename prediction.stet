@@ -35,7 +35,11 @@ pub fn lookup<Symbol: Key + Owned + Copy>(
 }
 
 // How many times anything followed the context.
-pub fn Prediction.evidence(self) -> Int { @node.continued }
+pub fn Prediction.evidence(self) -> Int {
+  claim never panics
+
+  @node.continued
+}
 
 // How many times this symbol followed the context.
 pub fn Prediction.count(self, symbol: Symbol) -> Int {
