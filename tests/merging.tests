@@ -52,3 +52,18 @@ test "too many symbols are refused, and change nothing" {
   counts.add(words("a"))
   expect counts.count([], "a") == Int.max_value()
 }
+
+test "the largest counts can still be looked up, ranked, pruned and removed" {
+  var counts = repeated("a", 62)
+  counts.merge(repeated("b", 62))
+  counts.add(words("b"))
+  next = counts.lookup([], Int.max_value()) else panic("no answer")
+  expect next.best(2).map(follower => follower.count) == [1 << 62, (1 << 62) - 1]
+  expect counts.pruned(1).count([], "b") == 1 << 62 and counts.pruned(1).count([], "a") == 0
+
+  counts.remove(words("b"))
+  expect counts.symbol_count() == Int.max_value() - 1
+  expect counts.pruned(1).count([], "a") == (1 << 62) - 1
+}
+
+expect "{Overflow {}}" == "the counts would be too large for an Int"

@@ -84,6 +84,22 @@ test "ties go by the key, even where the symbols have an order of their own" {
   expect small.count([], "ccc") == 1 and small.entry_count() == 1
 }
 
+test "a key that's the same for every symbol still fills the budget with the commonest" (
+  max_context: MaxContext,
+  sequences: Sequences,
+) {
+  model = Model { max_context, sequences }
+  counts = of_model(model)
+  entries = model.ranked_entries()
+  for budget in 0..=entries.size {
+    small = counts.pruned_by(budget, _ => 0)
+    kept = entries.filter(entry => small.count(entry.context, entry.symbol) == entry.count)
+    expect small.entry_count() == budget
+    expect kept.map(entry => (entry.count, entry.context.size))
+      == entries[..budget].map(entry => (entry.count, entry.context.size))
+  }
+}
+
 type Budget = Int where 0 <= it <= 30
 type MinEvidence = Int where 0 <= it <= 4
 

@@ -1,0 +1,32 @@
+// Runs every call on a context of 10,000 symbols. Calls recurse once for each symbol of a context,
+// and running out of stack is a panic that the proofs leave out.
+
+import context_counts { Counts }
+
+const depth = 10_000
+
+fn check(holds: Bool, what: Str) {
+  if not holds { panic("expected that {what}") }
+}
+
+fn main() {
+  // One repeated symbol makes a trie that's as deep as the sequence, with one node at each level.
+  sequence = List.filled(depth + 1, 7)
+  context = sequence[..depth]
+  var counts = Counts<Int>.new(depth)
+  counts.add(sequence)
+  check(counts.entry_count() == depth + 1, "each level has an entry")
+  check(counts.count(context, 7) == 1, "the longest context was followed once")
+  check(counts.lookup(sequence)?.context_size == depth, "the longest context is used")
+
+  small = counts.pruned(depth)
+  check(small.entry_count() == depth, "the budget is filled")
+  check(small.lookup(sequence)?.context_size == depth - 1, "only the deepest entry is dropped")
+
+  var merged = Counts<Int>.new(depth)
+  merged.merge(counts)
+  check(merged == counts, "a merge into an empty trie is a copy")
+
+  counts.remove(sequence)
+  check(counts == Counts<Int>.new(depth), "nothing is left")
+}
