@@ -441,8 +441,6 @@ pub proof fn pruned_lookup_is_faithful<Symbol: Key + Owned + Copy>(
 
   context = history[history.size - size..]
   if small.count(ending(history, size), symbol) > 0 {
-    prove small.windows.going_on(context, symbol) > 0
-    prove small.windows.has_follower(context)
     prove small.windows.going_past(context)
       == total_evidence(counts.sequences, ending(history, size))
     prove if small.windows.going_past(context) >= min_evidence {

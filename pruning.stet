@@ -26,9 +26,7 @@ pub fn Node.pruned(self, budget: Size, before: fn(Symbol, Symbol) -> Bool) -> No
   claim if is_an_order(before) { keeps_the_first_ties(self, result, before) }
 
   var cutoff = @cutoff_for(budget)
-  pruned = @copy_down_to(edit cutoff, 0, before)
-  proof ties_are_in_the_tier(self, pruned, cutoff.tier, before)
-  pruned
+  @copy_down_to(edit cutoff, 0, before)
 }
 
 // The number of nodes below this one.

@@ -160,8 +160,6 @@ proof fn next_tier_follows<Symbol: Key + Owned + Copy>(root: Node<Symbol>, tiers
     tiers_fit(root, tier, 0)
   }
 
-  prove every tier in tiers { root.nodes_in(tier, 0) > 0 }
-
   nothing_between(root, tier_before(tiers, at), tier_at(tiers, at), 0)
 }
 
@@ -179,7 +177,6 @@ proof fn descendants_rank_lower<Symbol: Key + Owned + Copy>(
     prove every entry in node.children.entry_list() {
       entry.value.share_above(tier, depth + 1) == 0 and entry.value.share_in(tier, depth + 1) == 0
     } by {
-      prove entry.value.ended + entry.value.continued <= node.continued
       descendants_rank_lower(entry.value, tier, depth + 1)
     }
   }
@@ -222,10 +219,5 @@ proof fn sum_by_keys<Symbol: Key + Owned + Copy>(
 
   if keys.last() is some(last) {
     sum_by_keys(children.without(last), keys[..keys.size - 1], share)
-    sum_same(
-      keys[..keys.size - 1],
-      key => if children.get(key) is some(child) { share(child) } else { 0 },
-      key => if children.without(last).get(key) is some(child) { share(child) } else { 0 },
-    )
   }
 }

@@ -13,12 +13,10 @@ pub proof fn ends_in_time<Symbol: Key + Owned + Copy>(node: Node<Symbol>, depth:
   claim node.is_shallow(depth)
 
   prove every symbol, child in node.children { child.is_shallow(depth + 1) } by {
-    prove node.going_past([]) > 0
     prove every prefix: List<Symbol> {
       if depth + 1 + prefix.size == 1 << 48 { child.going_past(prefix) == 0 }
     } by {
       prove node.going_past([symbol] + prefix) == 0
-      prove node.going_past([symbol] + prefix) == child.going_past(prefix)
     }
 
     ends_in_time(child, depth + 1)
@@ -57,7 +55,6 @@ pub proof fn same_numbers_are_equal<Symbol: Key + Owned + Copy>(
   prove every symbol, child in a.children {
     b.children.get(symbol) is some(twin) and child == twin
   } by {
-    prove child.is_shallow(depth + 1)
     prove a.copies_of([symbol]) == b.copies_of([symbol])
       and a.going_past([symbol]) == b.going_past([symbol])
     if b.children.get(symbol) is some(twin) {
@@ -68,7 +65,6 @@ pub proof fn same_numbers_are_equal<Symbol: Key + Owned + Copy>(
         }
       } by {
         prove a.copies_of([symbol] + prefix) == b.copies_of([symbol] + prefix)
-        prove a.going_past([symbol] + prefix) == b.going_past([symbol] + prefix)
       }
 
       same_numbers_are_equal(child, twin, depth + 1)
@@ -161,6 +157,5 @@ proof fn listed_after<Symbol: Key + Owned + Copy>(
 
   if prefixes.last() is some(last) {
     listed_after(prefixes[..prefixes.size - 1], key, first, rest)
-    prove ([key] + last.symbols == [first] + rest) == (key == first and last.symbols == rest)
   }
 }

@@ -173,13 +173,6 @@ proof fn copying_keeps_ties<Symbol: Key + Owned + Copy>(
   require left == 0 or whole.gave_all(copied, candidates[at], tier, depth)
   require room > 0 or whole.gave_none(copied, candidates[at], tier, depth)
   claim whole.ties_so_far(copied, candidates, at + 1, tier, depth, first_room, left, before)
-
-  prove every i in 0..at {
-    whole.gave_all(copied, candidates[i], tier, depth)
-        == whole.gave_all(earlier, candidates[i], tier, depth)
-      and whole.gave_none(copied, candidates[i], tier, depth)
-        == whole.gave_none(earlier, candidates[i], tier, depth)
-  }
 }
 
 // What the child that leads to a tie says about whether it was kept.
@@ -198,10 +191,6 @@ proof fn tie_follows_its_child<Symbol: Key + Owned + Copy>(
   claim whole.child_reaches(key, tier, depth)
   claim if whole.gave_all(kept.children, key, tier, depth) { kept.going_on(prefix, symbol) > 0 }
   claim if whole.gave_none(kept.children, key, tier, depth) { kept.going_on(prefix, symbol) == 0 }
-
-  if prefix.size > 0 and whole.children.get(key) is some(child) {
-    prove child.is_tie(prefix[1..], symbol, tier, depth + 1)
-  }
 }
 
 proof fn children_settle_ties<Symbol: Key + Owned + Copy>(
@@ -223,11 +212,13 @@ proof fn children_settle_ties<Symbol: Key + Owned + Copy>(
   claim first_room > 0 or has_no_ties(whole, kept, tier, depth)
   claim has_first_ties(whole, kept, tier, depth, before)
 
+  // Every candidate is done by now.
   prove every key in candidates {
     (room == 0 or whole.gave_all(kept.children, key, tier, depth))
       and (first_room > 0 or whole.gave_none(kept.children, key, tier, depth))
   }
 
+  // They were sorted, so one that comes before another was copied earlier.
   prove every key in candidates {
     every other in candidates {
       if is_an_order(before) and other != key and before(other, key) {
@@ -237,6 +228,7 @@ proof fn children_settle_ties<Symbol: Key + Owned + Copy>(
     }
   }
 
+  // Each tie is kept or dropped as its child says.
   prove every prefix: List<Symbol> {
     every symbol: Symbol {
       if whole.is_tie(prefix, symbol, tier, depth) {
@@ -247,6 +239,7 @@ proof fn children_settle_ties<Symbol: Key + Owned + Copy>(
     tie_follows_its_child(whole, kept, prefix, symbol, tier, depth)
   }
 
+  // Two ties are either under different children, or under one that settled them itself.
   prove every prefix: List<Symbol> {
     every symbol: Symbol {
       every other: List<Symbol> {
@@ -277,16 +270,4 @@ proof fn children_settle_ties<Symbol: Key + Owned + Copy>(
       prove copied.going_on(other[1..], follower) > 0
     }
   }
-}
-
-// Entries above the cutoff are all kept, and those below it never are, so only its ties need
-// settling.
-proof fn ties_are_in_the_tier<Symbol: Key + Owned + Copy>(
-  whole: Node<Symbol>,
-  kept: Node<Symbol>,
-  tier: Tier,
-  before: fn(Symbol, Symbol) -> Bool,
-) {
-  require is_cut_at(whole, kept, tier, 0), has_first_ties(whole, kept, tier, 0, before)
-  claim if is_an_order(before) { keeps_the_first_ties(whole, kept, before) }
 }

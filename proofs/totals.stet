@@ -40,9 +40,7 @@ proof fn totals_grow<Symbol: Key + Owned + Copy>(
   times: Int,
 ) {
   require is_held_more(before, after, sequence, times)
-  claim total_symbols(after) == total_symbols(before) + times * sequence.size by {
-    total_grows(before, after, sequence, times, held => held.size)
-  }
+  claim total_symbols(after) == total_symbols(before) + times * sequence.size
 
   claim every path: List<Symbol> {
     windowing.total_copies(after, max_context, path)
