@@ -127,7 +127,8 @@ fn Node.copy_down_to(
   candidates.sort_with(before)
   var children = Map<Symbol, Node<Symbol>>()
   proof candidates_have_it_all(self, candidates, cutoff.tier, depth)
-  proof no_ties_yet(self, children, candidates, cutoff.tier, depth, cutoff.room, before)
+  spec cut = Cut { whole: self, candidates, tier: cutoff.tier, depth, first_room: cutoff.room }
+  proof no_ties_yet(cut, children, before)
   for at, symbol in candidates {
     invariant cutoff.tier == old cutoff.tier
     invariant every key, kept in children { @is_cut_child(key, kept, cutoff.tier, depth) }
@@ -135,6 +136,7 @@ fn Node.copy_down_to(
       children.has(key) or not @child_is_above(key, cutoff.tier, depth)
     }
 
+    // Room has been used for each node of the tier that was copied, and for no other.
     invariant every key, _ in children { candidates[..at].has(key) }
     invariant cutoff.room >= 0
     invariant cutoff.room == max(
@@ -145,16 +147,9 @@ fn Node.copy_down_to(
       == candidates[..at].sum(key => @child_above(key, old cutoff.tier, depth))
         + old cutoff.room
         - cutoff.room
-    invariant @ties_so_far(
-      children,
-      candidates,
-      at,
-      old cutoff.tier,
-      depth,
-      old cutoff.room,
-      cutoff.room,
-      before,
-    )
+
+    // And it has gone to the first ties.
+    invariant cut.ties_so_far(children, at, cutoff.room, before)
 
     spec (earlier, room) = (children, cutoff.room)
     child = @children[symbol]
@@ -163,16 +158,7 @@ fn Node.copy_down_to(
     proof descendants_rank_lower(child, cutoff.tier, depth + 1)
     if cutoff.tier == (Tier { count: child.count(), size: depth + 1 }) {
       if cutoff.room == 0 {
-        proof skipping_keeps_ties(
-          self,
-          children,
-          candidates,
-          at,
-          cutoff.tier,
-          depth,
-          old cutoff.room,
-          before,
-        )
+        proof skipping_keeps_ties(cut, children, at, before)
         continue
       }
 
@@ -180,19 +166,7 @@ fn Node.copy_down_to(
     }
 
     children[symbol] = child.copy_down_to(edit cutoff, depth + 1, before)
-    proof copying_keeps_ties(
-      self,
-      earlier,
-      children,
-      candidates,
-      at,
-      cutoff.tier,
-      depth,
-      old cutoff.room,
-      room,
-      cutoff.room,
-      before,
-    )
+    proof copying_keeps_ties(cut, earlier, children, at, room, cutoff.room, before)
   }
 
   proof some_children_count_less(SpecMap.of(@children), children.entry_list())
@@ -203,16 +177,7 @@ fn Node.copy_down_to(
   pruned = Node { ended: @ended, continued: @continued, children }
   proof nodes_add_up(pruned, pruned.children.size)
   proof cut_children_make_a_cut(self, pruned, cutoff.tier, depth)
-  proof children_settle_ties(
-    self,
-    pruned,
-    candidates,
-    cutoff.tier,
-    depth,
-    old cutoff.room,
-    cutoff.room,
-    before,
-  )
+  proof children_settle_ties(cut, pruned, cutoff.room, before)
   pruned
 }
 
@@ -297,6 +262,7 @@ pub spec fn keeps_the_commonest<Symbol: Key + Owned + Copy>(
 
 // Whether a sort can go by `before`, as it can by `<` and can't by `<=`.
 pub spec fn is_an_order<Symbol: Key + Owned + Copy>(before: fn(Symbol, Symbol) -> Bool) -> Bool {
+  opaque
   every a: Symbol {
     every b: Symbol {
       not (before(a, b) and before(b, a))

@@ -145,7 +145,7 @@ pub spec fn Node.prefixes(self) -> [Prefix<Symbol>] { @prefixes_before(@children
 // The same, for just the children that come before a position.
 spec fn Node.prefixes_before(self, end: Int) -> [Prefix<Symbol>] {
   if end <= 0 or end > @children.size { return [] }
-  symbol = @children.key_at(end - 1)
+  symbol = @children.entry_list()[end - 1].key
   child = @children.value_at(end - 1)
   @prefixes_before(end - 1)
     + [Prefix { symbols: [symbol] }]

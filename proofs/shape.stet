@@ -136,7 +136,7 @@ proof fn listed_under<Symbol: Key + Owned + Copy>(
     listed_under(node, end - 1, first, rest)
     listed_after(
       node.children.value_at(end - 1).prefixes(),
-      node.children.key_at(end - 1),
+      node.children.entry_list()[end - 1].key,
       first,
       rest,
     )

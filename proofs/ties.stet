@@ -89,90 +89,85 @@ spec fn Node.gave_none(
     and has_no_ties(child, kept, tier, depth + 1)
 }
 
-// What's true of the ties once the candidates before `at` are done.
-spec fn Node.ties_so_far(
-  self,
-  copied: Map<Symbol, Node<Symbol>>,
-  candidates: [Symbol],
-  at: Int,
+// What stays the same while one node's children are copied.
+spec data Cut<Symbol: Key + Owned + Copy> {
+  whole: Node<Symbol>,
+  candidates: List<Symbol>,
   tier: Tier,
   depth: Int,
   first_room: Int,
+}
+
+// What's true of the ties once the candidates before `at` are done.
+spec fn Cut.ties_so_far(
+  self,
+  copied: Map<Symbol, Node<Symbol>>,
+  at: Int,
   room: Int,
   before: fn(Symbol, Symbol) -> Bool,
 ) -> Bool {
   opaque
-  0 <= at <= candidates.size
-    and 0 <= room <= first_room
+  0 <= at <= @candidates.size
+    and 0 <= room <= @first_room
     and (every key, kept in copied {
-      @children.get(key) is some(child) and has_first_ties(child, kept, tier, depth + 1, before)
+      @whole.children.get(key) is some(child)
+        and has_first_ties(child, kept, @tier, @depth + 1, before)
     })
-    and (every i in at..candidates.size { not copied.has(candidates[i]) })
-    and (every i in 0..at { room == 0 or @gave_all(copied, candidates[i], tier, depth) })
+    and (every i in at..@candidates.size { not copied.has(@candidates[i]) })
     and (every i in 0..at {
-      first_room > 0 or @gave_none(copied, candidates[i], tier, depth)
+      room == 0 or @whole.gave_all(copied, @candidates[i], @tier, @depth)
+    })
+    and (every i in 0..at {
+      @first_room > 0 or @whole.gave_none(copied, @candidates[i], @tier, @depth)
     })
     and every j in 0..at {
       every i in 0..j {
-        @gave_none(copied, candidates[j], tier, depth)
-          or @gave_all(copied, candidates[i], tier, depth)
+        @whole.gave_none(copied, @candidates[j], @tier, @depth)
+          or @whole.gave_all(copied, @candidates[i], @tier, @depth)
       }
     }
 }
 
 proof fn no_ties_yet<Symbol: Key + Owned + Copy>(
-  whole: Node<Symbol>,
+  cut: Cut<Symbol>,
   copied: Map<Symbol, Node<Symbol>>,
-  candidates: [Symbol],
-  tier: Tier,
-  depth: Int,
-  room: Int,
   before: fn(Symbol, Symbol) -> Bool,
 ) {
-  require copied.size == 0, room >= 0
-  claim whole.ties_so_far(copied, candidates, 0, tier, depth, room, room, before)
+  require copied.size == 0, cut.first_room >= 0
+  claim cut.ties_so_far(copied, 0, cut.first_room, before)
 }
 
 proof fn skipping_keeps_ties<Symbol: Key + Owned + Copy>(
-  whole: Node<Symbol>,
+  cut: Cut<Symbol>,
   copied: Map<Symbol, Node<Symbol>>,
-  candidates: [Symbol],
   at: Int,
-  tier: Tier,
-  depth: Int,
-  first_room: Int,
   before: fn(Symbol, Symbol) -> Bool,
 ) {
-  require at < candidates.size,
-    whole.ties_so_far(copied, candidates, at, tier, depth, first_room, 0, before)
-  claim whole.ties_so_far(copied, candidates, at + 1, tier, depth, first_room, 0, before)
+  require at < cut.candidates.size, cut.ties_so_far(copied, at, 0, before)
+  claim cut.ties_so_far(copied, at + 1, 0, before)
 }
 
 proof fn copying_keeps_ties<Symbol: Key + Owned + Copy>(
-  whole: Node<Symbol>,
+  cut: Cut<Symbol>,
   earlier: Map<Symbol, Node<Symbol>>,
   copied: Map<Symbol, Node<Symbol>>,
-  candidates: [Symbol],
   at: Int,
-  tier: Tier,
-  depth: Int,
-  first_room: Int,
   room: Int,
   left: Int,
   before: fn(Symbol, Symbol) -> Bool,
 ) {
-  require 0 <= at < candidates.size, candidates.all_distinct(key => key), 0 <= left <= room
-  require whole.ties_so_far(earlier, candidates, at, tier, depth, first_room, room, before)
+  require 0 <= at < cut.candidates.size, cut.candidates.all_distinct(key => key), 0 <= left <= room
+  require cut.ties_so_far(earlier, at, room, before)
   require every key: Symbol {
-    key == candidates[at] or identical(copied.get(key), earlier.get(key))
+    key == cut.candidates[at] or identical(copied.get(key), earlier.get(key))
   }
 
-  require whole.children.get(candidates[at]) is some(child)
-    and copied.get(candidates[at]) is some(kept)
-    and has_first_ties(child, kept, tier, depth + 1, before)
-  require left == 0 or whole.gave_all(copied, candidates[at], tier, depth)
-  require room > 0 or whole.gave_none(copied, candidates[at], tier, depth)
-  claim whole.ties_so_far(copied, candidates, at + 1, tier, depth, first_room, left, before)
+  require cut.whole.children.get(cut.candidates[at]) is some(child)
+    and copied.get(cut.candidates[at]) is some(kept)
+    and has_first_ties(child, kept, cut.tier, cut.depth + 1, before)
+  require left == 0 or cut.whole.gave_all(copied, cut.candidates[at], cut.tier, cut.depth)
+  require room > 0 or cut.whole.gave_none(copied, cut.candidates[at], cut.tier, cut.depth)
+  claim cut.ties_so_far(copied, at + 1, left, before)
 }
 
 // What the child that leads to a tie says about whether it was kept.
@@ -194,59 +189,62 @@ proof fn tie_follows_its_child<Symbol: Key + Owned + Copy>(
 }
 
 proof fn children_settle_ties<Symbol: Key + Owned + Copy>(
-  whole: Node<Symbol>,
+  cut: Cut<Symbol>,
   kept: Node<Symbol>,
-  candidates: [Symbol],
-  tier: Tier,
-  depth: Int,
-  first_room: Int,
   room: Int,
   before: fn(Symbol, Symbol) -> Bool,
 ) {
-  require if is_an_order(before) { candidates.sorted(before) }
-  require every key: Symbol { candidates.has(key) == whole.child_reaches(key, tier, depth) }
-  require whole.ties_so_far(
-    kept.children, candidates, candidates.size, tier, depth, first_room, room, before,
-  )
-  claim room == 0 or has_all_ties(whole, kept, tier, depth)
-  claim first_room > 0 or has_no_ties(whole, kept, tier, depth)
-  claim has_first_ties(whole, kept, tier, depth, before)
-
-  // Every candidate is done by now.
-  prove every key in candidates {
-    (room == 0 or whole.gave_all(kept.children, key, tier, depth))
-      and (first_room > 0 or whole.gave_none(kept.children, key, tier, depth))
+  require if is_an_order(before) { cut.candidates.sorted(before) }
+  require every key: Symbol {
+    cut.candidates.has(key) == cut.whole.child_reaches(key, cut.tier, cut.depth)
   }
 
-  // They were sorted, so one that comes before another was copied earlier.
-  prove every key in candidates {
-    every other in candidates {
-      if is_an_order(before) and other != key and before(other, key) {
-        whole.gave_none(kept.children, key, tier, depth)
-          or whole.gave_all(kept.children, other, tier, depth)
-      }
-    }
+  require cut.ties_so_far(kept.children, cut.candidates.size, room, before)
+  claim room == 0 or has_all_ties(cut.whole, kept, cut.tier, cut.depth)
+  claim cut.first_room > 0 or has_no_ties(cut.whole, kept, cut.tier, cut.depth)
+  claim has_first_ties(cut.whole, kept, cut.tier, cut.depth, before)
+
+  // Every candidate is done by now.
+  prove every key in cut.candidates {
+    (room == 0 or cut.whole.gave_all(kept.children, key, cut.tier, cut.depth))
+      and (cut.first_room > 0 or cut.whole.gave_none(kept.children, key, cut.tier, cut.depth))
   }
 
   // Each tie is kept or dropped as its child says.
   prove every prefix: List<Symbol> {
     every symbol: Symbol {
-      if whole.is_tie(prefix, symbol, tier, depth) {
-        if kept.going_on(prefix, symbol) > 0 { first_room > 0 } else { room == 0 }
+      if cut.whole.is_tie(prefix, symbol, cut.tier, cut.depth) {
+        if kept.going_on(prefix, symbol) > 0 { cut.first_room > 0 } else { room == 0 }
       }
     }
   } by {
-    tie_follows_its_child(whole, kept, prefix, symbol, tier, depth)
+    tie_follows_its_child(cut.whole, kept, prefix, symbol, cut.tier, cut.depth)
   }
 
-  // Two ties are either under different children, or under one that settled them itself.
+  if is_an_order(before) { first_ties_are_kept(cut, kept, room, before) }
+}
+
+// Two ties are either under different children, or under one that settled them itself.
+proof fn first_ties_are_kept<Symbol: Key + Owned + Copy>(
+  cut: Cut<Symbol>,
+  kept: Node<Symbol>,
+  room: Int,
+  before: fn(Symbol, Symbol) -> Bool,
+) {
+  require is_an_order(before), cut.candidates.sorted(before)
+  require every key: Symbol {
+    cut.candidates.has(key) == cut.whole.child_reaches(key, cut.tier, cut.depth)
+  }
+
+  require cut.ties_so_far(kept.children, cut.candidates.size, room, before)
+  claim has_first_ties(cut.whole, kept, cut.tier, cut.depth, before)
+
   prove every prefix: List<Symbol> {
     every symbol: Symbol {
       every other: List<Symbol> {
         every follower: Symbol {
-          if is_an_order(before)
-              and whole.is_tie(prefix, symbol, tier, depth)
-              and whole.is_tie(other, follower, tier, depth)
+          if cut.whole.is_tie(prefix, symbol, cut.tier, cut.depth)
+              and cut.whole.is_tie(other, follower, cut.tier, cut.depth)
               and kept.going_on(prefix, symbol) > 0
               and comes_first(other, follower, prefix, symbol, before) {
             kept.going_on(other, follower) > 0
@@ -255,16 +253,22 @@ proof fn children_settle_ties<Symbol: Key + Owned + Copy>(
       }
     }
   } by {
-    tie_follows_its_child(whole, kept, prefix, symbol, tier, depth)
-    tie_follows_its_child(whole, kept, other, follower, tier, depth)
-    if prefix.size > 0
-        and other.size > 0
-        and prefix[0] == other[0]
-        and whole.children.get(prefix[0]) is some(child)
-        and kept.children.get(prefix[0]) is some(copied) {
-      prove has_first_ties(child, copied, tier, depth + 1, before)
-      prove child.is_tie(prefix[1..], symbol, tier, depth + 1)
-        and child.is_tie(other[1..], follower, tier, depth + 1)
+    tie_follows_its_child(cut.whole, kept, prefix, symbol, cut.tier, cut.depth)
+    tie_follows_its_child(cut.whole, kept, other, follower, cut.tier, cut.depth)
+    key = prefix.first() else symbol
+    earlier = other.first() else follower
+    if key != earlier {
+      // The candidates were sorted, so the one that comes first was copied first.
+      if cut.candidates.find(earlier) is some(i) and cut.candidates.find(key) is some(j) {
+        prove i < j
+      }
+
+      prove cut.whole.gave_all(kept.children, earlier, cut.tier, cut.depth)
+    } else if cut.whole.children.get(key) is some(child)
+        and kept.children.get(key) is some(copied) {
+      prove has_first_ties(child, copied, cut.tier, cut.depth + 1, before)
+      prove child.is_tie(prefix[1..], symbol, cut.tier, cut.depth + 1)
+        and child.is_tie(other[1..], follower, cut.tier, cut.depth + 1)
       prove comes_first(other[1..], follower, prefix[1..], symbol, before)
       prove copied.going_on(prefix[1..], symbol) > 0
       prove copied.going_on(other[1..], follower) > 0
