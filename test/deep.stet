@@ -17,7 +17,9 @@ fn main() {
   counts.add(sequence)
   check(counts.entry_count() == depth + 1, "each level has an entry")
   check(counts.count(context, 7) == 1, "the longest context was followed once")
-  check(counts.lookup(sequence)?.context_size == depth, "the longest context is used")
+  next = counts.lookup(sequence) else panic("no answer")
+  check(next.context_size == depth, "the longest context is used")
+  check(next.best(2).map(follower => follower.symbol) == [7], "it has one follower")
 
   small = counts.pruned(depth)
   check(small.entry_count() == depth, "the budget is filled")
