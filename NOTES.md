@@ -13,7 +13,9 @@
 4. A longer context never has a higher count for a symbol than its shorter ending does, even in a pruned copy.
 5. A lookup answers from the longest ending of my history that has enough evidence, with that ending's followers and their counts.
 6. Merging gives what I'd have got by adding the other trie's sequences myself.
-7. A pruned copy fits its budget, and every count in it is a true one.
+7. A pruned copy fits its budget, and every count in it is a true one. It drops no more than it has to, and drops the rarest first.
+8. The best followers are the commonest ones, in order, with their true counts.
+9. No call panics, unless it runs out of memory or stack.
 
 ## Other rules
 - An empty sequence can be added and removed like any other, and adds no counts.

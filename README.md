@@ -61,13 +61,39 @@ A `Counts` keeps one copy of each different sequence, since nothing less can tel
 Each symbol that's added or removed touches up to `max_context + 1` entries. With a `max_context` of 3, a million words made 2.5 million entries. Adding them took 0.8 s, a million lookups 0.4 s, and pruning to 100,000 entries 0.25 s. Those times are from test/large.stet, which peaks at about 530 MB.
 
 ## What's proved
+**Counting**
 - A count is the number of places, inside the sequences that are held, where the symbol comes right after the context. So no context runs across two sequences.
-- `add`, `remove` and `merge` change which sequences are held in just the way that's described above. Tries with the same `max_context` that hold the same sequences have the same counts and evidence, so a removal undoes an add whatever came in between.
-- `remove` is refused exactly when the sequence isn't held, and a call that fails changes nothing.
 - A longer context never has a higher count for a symbol than any of its endings does, in a trie or in a pruned copy.
+- `sequence_count` and `symbol_count` are the totals for the sequences that are held. `entry_count` counts each context and symbol that has a count, once.
+
+**Changing**
+- `add`, `remove` and `merge` change which sequences are held in just the way that's described above.
+- `remove` is refused exactly when the sequence isn't held, and `add` and `merge` exactly when the number of sequences or symbols wouldn't fit in an Int. A call that fails changes nothing.
+- Two tries are `==` exactly when they have the same `max_context` and hold the same sequences, and then they have the same counts and evidence. So a removal undoes an add, whatever came in between.
+
+**Suggesting**
 - A trie's `lookup` uses the longest ending that has enough evidence, and its `evidence`, `count` and `followers` are that ending's.
-- Every count that a pruned copy keeps is the true one, and none is kept while a higher one is dropped.
+- `best` and `best_by` return `limit` different followers, or all of them if there are fewer, with their true counts. They're in order of count and then of symbol or key, and none is left out in favor of a worse one.
 
-Each proof is checked for Int or Text symbols, and covers the calls that return.
+**Pruning**
+- A pruned copy has exactly `max_entries` entries, or all of them if there are fewer.
+- Every count that it keeps is the true one. None is kept while a higher one is dropped, or an equal one with a shorter context, or an equal one of the same length with smaller symbols or keys.
+- Its `lookup` uses the longest ending that had enough evidence in the trie and still has a follower, and gives that evidence and the counts that were kept.
 
-These are only tested, against a plain model and on a million words: that a pruned copy fits and fills its budget, which ties it keeps, the ranking by `best`, `symbol_count` and `entry_count`, and that a trie is `==` to one that never had a removed sequence. That no call panics is only tested too. Calls recurse as deep as the longest context, which was tried up to 30,000 symbols.
+**Not panicking.** No call in the tables above panics, and nor does one on a `Pruned`, except in these ways:
+- It runs out of memory.
+- It runs out of stack. Calls recurse as deep as the longest context that's held, and so does `==`. A depth of 10,000 is tested, 30,000 worked when it was tried by hand, and a million panics.
+- `entry_count` meets 2^63 entries, which no memory could hold. That's checked at run time.
+- Your key function panics.
+
+### Where the proofs stop
+- Each proof is checked for Int or Text symbols, and most for both. Those of `best_by` and `pruned_by` are checked for Int symbols with Int keys, from a key function that has no effects.
+- The order of ties relies on `<` being a real order on your symbols or keys, which it isn't if a key is NaN.
+- They say nothing about a call that panics in one of the four ways above.
+- They assume that Stet's standard library keeps its own claims.
+- Your own release proves some of the package's internal conditions again for your symbol type. That took from 20 s to a minute for the types that were tried.
+
+### What's only tested
+- Variants as symbols, against a plain model.
+- That two pruned copies are `==` if their tries are, and that later changes to a trie don't reach a copy.
+- The failures' messages, and running at full size: a million words in test/large.stet, and a deep context in test/deep.stet. No test checks the speed or the memory.
