@@ -171,21 +171,24 @@ proof fn copying_keeps_ties<Symbol: Key + Owned + Copy>(
 }
 
 // What the child that leads to a tie says about whether it was kept.
-proof fn tie_follows_its_child<Symbol: Key + Owned + Copy>(
+proof fn ties_follow_their_child<Symbol: Key + Owned + Copy>(
   whole: Node<Symbol>,
   kept: Node<Symbol>,
-  prefix: List<Symbol>,
-  symbol: Symbol,
   tier: Tier,
   depth: Int,
 ) {
-  spec key = prefix.first() else symbol
-
-  require whole.is_tie(prefix, symbol, tier, depth)
-
-  claim whole.child_reaches(key, tier, depth)
-  claim if whole.gave_all(kept.children, key, tier, depth) { kept.going_on(prefix, symbol) > 0 }
-  claim if whole.gave_none(kept.children, key, tier, depth) { kept.going_on(prefix, symbol) == 0 }
+  claim every prefix: List<Symbol> {
+    every symbol: Symbol {
+      if whole.is_tie(prefix, symbol, tier, depth) {
+        whole.child_reaches(prefix.first() else symbol, tier, depth)
+          and if kept.going_on(prefix, symbol) > 0 {
+            not whole.gave_none(kept.children, prefix.first() else symbol, tier, depth)
+          } else {
+            not whole.gave_all(kept.children, prefix.first() else symbol, tier, depth)
+          }
+      }
+    }
+  }
 }
 
 proof fn children_settle_ties<Symbol: Key + Owned + Copy>(
@@ -204,47 +207,78 @@ proof fn children_settle_ties<Symbol: Key + Owned + Copy>(
   claim cut.first_room > 0 or has_no_ties(cut.whole, kept, cut.tier, cut.depth)
   claim has_first_ties(cut.whole, kept, cut.tier, cut.depth, before)
 
-  // Every candidate is done by now.
+  if is_an_order(before) {
+    sorted_children_took_turns(cut, kept.children, room, before)
+    first_ties_are_kept(cut.whole, kept, cut.tier, cut.depth, before)
+  }
+
+  // Every candidate is done by now, and each tie is kept or dropped as its child says.
   prove every key in cut.candidates {
     (room == 0 or cut.whole.gave_all(kept.children, key, cut.tier, cut.depth))
       and (cut.first_room > 0 or cut.whole.gave_none(kept.children, key, cut.tier, cut.depth))
   }
 
-  // Each tie is kept or dropped as its child says.
-  prove every prefix: List<Symbol> {
-    every symbol: Symbol {
-      if cut.whole.is_tie(prefix, symbol, cut.tier, cut.depth) {
-        if kept.going_on(prefix, symbol) > 0 { cut.first_room > 0 } else { room == 0 }
-      }
-    }
-  } by {
-    tie_follows_its_child(cut.whole, kept, prefix, symbol, cut.tier, cut.depth)
-  }
-
-  if is_an_order(before) { first_ties_are_kept(cut, kept, room, before) }
+  ties_follow_their_child(cut.whole, kept, cut.tier, cut.depth)
 }
 
-// Two ties are either under different children, or under one that settled them itself.
-proof fn first_ties_are_kept<Symbol: Key + Owned + Copy>(
+// Whether a child got a tie only if those that come before it got all of theirs.
+spec fn Node.took_turns(
+  self,
+  copied: Map<Symbol, Node<Symbol>>,
+  tier: Tier,
+  depth: Int,
+  before: fn(Symbol, Symbol) -> Bool,
+) -> Bool {
+  every key: Symbol {
+    every earlier: Symbol {
+      if @child_reaches(key, tier, depth)
+          and @child_reaches(earlier, tier, depth)
+          and earlier != key
+          and before(earlier, key) {
+        @gave_none(copied, key, tier, depth) or @gave_all(copied, earlier, tier, depth)
+      }
+    }
+  }
+}
+
+proof fn sorted_children_took_turns<Symbol: Key + Owned + Copy>(
   cut: Cut<Symbol>,
-  kept: Node<Symbol>,
+  copied: Map<Symbol, Node<Symbol>>,
   room: Int,
   before: fn(Symbol, Symbol) -> Bool,
 ) {
-  require is_an_order(before), cut.candidates.sorted(before)
+  require cut.candidates.sorted(before)
   require every key: Symbol {
     cut.candidates.has(key) == cut.whole.child_reaches(key, cut.tier, cut.depth)
   }
 
-  require cut.ties_so_far(kept.children, cut.candidates.size, room, before)
-  claim has_first_ties(cut.whole, kept, cut.tier, cut.depth, before)
+  require cut.ties_so_far(copied, cut.candidates.size, room, before)
+  claim cut.whole.took_turns(copied, cut.tier, cut.depth, before)
+}
 
+// Two ties are either under different children, or under one that settled them itself.
+proof fn first_ties_are_kept<Symbol: Key + Owned + Copy>(
+  whole: Node<Symbol>,
+  kept: Node<Symbol>,
+  tier: Tier,
+  depth: Int,
+  before: fn(Symbol, Symbol) -> Bool,
+) {
+  require is_an_order(before), whole.took_turns(kept.children, tier, depth, before)
+  require every key, copied in kept.children {
+    whole.children.get(key) is some(child)
+      and has_first_ties(child, copied, tier, depth + 1, before)
+  }
+
+  claim has_first_ties(whole, kept, tier, depth, before)
+
+  ties_follow_their_child(whole, kept, tier, depth)
   prove every prefix: List<Symbol> {
     every symbol: Symbol {
       every other: List<Symbol> {
         every follower: Symbol {
-          if cut.whole.is_tie(prefix, symbol, cut.tier, cut.depth)
-              and cut.whole.is_tie(other, follower, cut.tier, cut.depth)
+          if whole.is_tie(prefix, symbol, tier, depth)
+              and whole.is_tie(other, follower, tier, depth)
               and kept.going_on(prefix, symbol) > 0
               and comes_first(other, follower, prefix, symbol, before) {
             kept.going_on(other, follower) > 0
@@ -253,22 +287,14 @@ proof fn first_ties_are_kept<Symbol: Key + Owned + Copy>(
       }
     }
   } by {
-    tie_follows_its_child(cut.whole, kept, prefix, symbol, cut.tier, cut.depth)
-    tie_follows_its_child(cut.whole, kept, other, follower, cut.tier, cut.depth)
     key = prefix.first() else symbol
     earlier = other.first() else follower
     if key != earlier {
-      // The candidates were sorted, so the one that comes first was copied first.
-      if cut.candidates.find(earlier) is some(i) and cut.candidates.find(key) is some(j) {
-        prove i < j
-      }
-
-      prove cut.whole.gave_all(kept.children, earlier, cut.tier, cut.depth)
-    } else if cut.whole.children.get(key) is some(child)
-        and kept.children.get(key) is some(copied) {
-      prove has_first_ties(child, copied, cut.tier, cut.depth + 1, before)
-      prove child.is_tie(prefix[1..], symbol, cut.tier, cut.depth + 1)
-        and child.is_tie(other[1..], follower, cut.tier, cut.depth + 1)
+      prove whole.gave_all(kept.children, earlier, tier, depth)
+    } else if whole.children.get(key) is some(child) and kept.children.get(key) is some(copied) {
+      prove has_first_ties(child, copied, tier, depth + 1, before)
+      prove child.is_tie(prefix[1..], symbol, tier, depth + 1)
+        and child.is_tie(other[1..], follower, tier, depth + 1)
       prove comes_first(other[1..], follower, prefix[1..], symbol, before)
       prove copied.going_on(prefix[1..], symbol) > 0
       prove copied.going_on(other[1..], follower) > 0
