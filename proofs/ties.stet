@@ -208,6 +208,7 @@ proof fn children_settle_ties<Symbol: Key + Owned + Copy>(
   claim has_first_ties(cut.whole, kept, cut.tier, cut.depth, before)
 
   if is_an_order(before) {
+    // The candidates were sorted, so one that comes before another was copied earlier.
     sorted_children_took_turns(cut, kept.children, room, before)
     first_ties_are_kept(cut.whole, kept, cut.tier, cut.depth, before)
   }
@@ -290,14 +291,10 @@ proof fn first_ties_are_kept<Symbol: Key + Owned + Copy>(
     key = prefix.first() else symbol
     earlier = other.first() else follower
     if key != earlier {
+      // The later child got a tie, so the earlier one got all of its own.
       prove whole.gave_all(kept.children, earlier, tier, depth)
     } else if whole.children.get(key) is some(child) and kept.children.get(key) is some(copied) {
       prove has_first_ties(child, copied, tier, depth + 1, before)
-      prove child.is_tie(prefix[1..], symbol, tier, depth + 1)
-        and child.is_tie(other[1..], follower, tier, depth + 1)
-      prove comes_first(other[1..], follower, prefix[1..], symbol, before)
-      prove copied.going_on(prefix[1..], symbol) > 0
-      prove copied.going_on(other[1..], follower) > 0
     }
   }
 }
