@@ -91,9 +91,10 @@ Each symbol that's added or removed touches up to `max_context + 1` entries. Wit
 - The order of ties relies on `<` being a real order on your symbols or keys, which it isn't if a key is NaN.
 - They say nothing about a call that panics in one of the four ways above.
 - They assume that Stet's standard library keeps its own claims.
-- Your own release proves some of the package's internal conditions again for your symbol type. That took from 20 s to a minute for the types that were tried.
+- Your release doesn't prove them again for your symbol type, unless a claim of your own relies on them.
 
 ### What's only tested
 - Variants as symbols, against a plain model.
+- That a program which imports the package can be released, with five kinds of symbol, in test/release.sh.
 - That two pruned copies are `==` if their tries are, and that later changes to a trie don't reach a copy.
 - The failures' messages, and running at full size: a million words in test/large.stet, and a deep context in test/deep.stet. No test checks the speed or the memory.

@@ -19,7 +19,7 @@ data Cutoff { tier: Tier, room: Int }
 // Returns a copy that has at most `budget` nodes below its root. Those keep their counts, which
 // still include the paths that went on to a dropped node. `before` settles ties, so that the copy
 // doesn't depend on the order in which paths were added and removed.
-pub fn Node.pruned(self, budget: Size, before: fn(Symbol, Symbol) -> Bool) -> Node<Symbol> {
+internal fn Node.pruned(self, budget: Size, before: fn(Symbol, Symbol) -> Bool) -> Node<Symbol> {
   proved require @is_shallow(0)
   claim result.nodes_below() == min(budget, @nodes_below())
   claim keeps_the_commonest(self, result)

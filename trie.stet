@@ -1,5 +1,8 @@
 // A bag of paths, which are lists of symbols. Paths that start the same way share their nodes, so
 // the bag can say at once how many start with a given prefix, and how those go on.
+//
+// A function that has a `proved require` is `internal`, here and in windowing.stet. If it were
+// `pub`, each importer's release would have to prove this package again for its own symbol type.
 
 part pruning, proofs/shape, proofs/budget, proofs/ties
 
@@ -47,7 +50,7 @@ pub fn Node.count_after(self, prefix: [Symbol], symbol: Symbol) -> Int {
 }
 
 // Adds a path, the given number of times.
-pub fn Node.add(edit self, path: [Symbol], times: Int) {
+internal fn Node.add(edit self, path: [Symbol], times: Int) {
   proved require times > 0, @ended + @continued + times <= Int.max_value()
   claim never panics except ["deep recursion"]
   decreases path.size
@@ -68,7 +71,7 @@ pub fn Node.add(edit self, path: [Symbol], times: Int) {
 
 // Removes a path that the bag holds. A node that no path reaches any more is dropped, so that the
 // bag is the same as one that never had the path.
-pub fn Node.remove(edit self, path: [Symbol]) {
+internal fn Node.remove(edit self, path: [Symbol]) {
   proved require @copies_of(path) > 0
   claim never panics except ["deep recursion"]
   decreases path.size

@@ -7,7 +7,7 @@
 import ./meaning { times_continued, times_followed }
 import ./trie { Node }
 
-pub fn add<Symbol: Key + Owned + Copy>(
+internal fn add<Symbol: Key + Owned + Copy>(
   edit windows: Node<Symbol>,
   sequence: [Symbol],
   max_context: Size,
@@ -25,7 +25,7 @@ pub fn add<Symbol: Key + Owned + Copy>(
   }
 }
 
-pub fn remove<Symbol: Key + Owned + Copy>(
+internal fn remove<Symbol: Key + Owned + Copy>(
   edit windows: Node<Symbol>,
   sequence: [Symbol],
   max_context: Size,
