@@ -58,7 +58,7 @@ A `Pruned` has `lookup`, `count` and `entry_count`. Its evidence still includes 
 ## Size and speed
 A `Counts` keeps one copy of each different sequence, since nothing less can tell for sure whether it was added. A `Pruned` doesn't.
 
-Each symbol that's added or removed touches up to `max_context + 1` entries. With a `max_context` of 3, a million words made 2.5 million entries. Adding them took 0.8 s, a million lookups 0.4 s, and pruning to 100,000 entries 0.25 s. Those times are from test/large.stet, which peaks at about 530 MB.
+Each symbol that's added or removed touches up to `max_context + 1` entries. A lookup touches up to `max_context` for each ending that it tries, and tries about log2(`max_context`) of them if it has to fall back. With a `max_context` of 3, a million words made 2.5 million entries. Adding them took 0.8 s, a million lookups 0.4 s, and pruning to 100,000 entries 0.25 s. Those times are from test/large.stet, which peaks at about 530 MB.
 
 ## What's proved
 **Counting**
@@ -97,4 +97,5 @@ Each symbol that's added or removed touches up to `max_context + 1` entries. Wit
 - Variants as symbols, against a plain model.
 - That a program which imports the package can be released, with five kinds of symbol, in test/release.sh.
 - That two pruned copies are `==` if their tries are, and that later changes to a trie don't reach a copy.
-- The failures' messages, and running at full size: a million words in test/large.stet, and a deep context in test/deep.stet. No test checks the speed or the memory.
+- The failures' messages, and running at full size: a million words in test/large.stet, and a deep context in test/deep.stet.
+- That falling back is quick, in test/lookup_time.stet. No test checks any other speed, or the memory.

@@ -203,6 +203,7 @@ pub fn Counts.lookup(self, history: [Symbol], min_evidence: Int = 1) -> Predicti
     meaning.evidence_has_a_follower(@sequences, ending(history, size))
   }
 
+  proof endings_have_more_in_a_trie(self)
   prediction.lookup(@windows, @max_context, history, min_evidence)
 }
 
@@ -257,7 +258,10 @@ fn Counts.pruned_with(
   claim if trie.is_an_order(before) { trie.keeps_the_first_ties(@windows, result.windows, before) }
 
   proof windows_are_shallow(self)
-  Pruned { max_context: @max_context, windows: @windows.pruned(max_entries, before) }
+  proof endings_have_more_in_a_trie(self)
+  windows = @windows.pruned(max_entries, before)
+  proof endings_have_more_in_a_copy(@windows, windows)
+  Pruned { max_context: @max_context, windows }
 }
 
 // A read-only copy of a trie's commonest entries. It doesn't hold the sequences, and later changes
@@ -266,6 +270,7 @@ pub type Pruned<Symbol: Key + Owned + Copy> {
   pub readonly max_context: Size,
   windows: Node<Symbol>,
 }
+  claim prediction.endings_have_more(@windows)
 
 Pruned is Equal
 

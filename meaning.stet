@@ -98,6 +98,37 @@ pub proof fn ending_totals_more<Symbol: Key + Owned + Copy>(
   }
 }
 
+// The same goes for a context's evidence.
+proof fn ending_is_continued_too<Symbol: Key + Owned + Copy>(
+  sequence: [Symbol],
+  context: [Symbol],
+  dropped: Int,
+  end: Int,
+) {
+  require 0 <= dropped <= context.size
+  decreases end
+  claim times_continued(sequence, context, end)
+    <= times_continued(sequence, context[dropped..], min(end + dropped, sequence.size))
+
+  if end > 0 { ending_is_continued_too(sequence, context, dropped, end - 1) }
+}
+
+pub proof fn ending_has_more_evidence<Symbol: Key + Owned + Copy>(
+  held: Map<List<Symbol>, Int>,
+  context: [Symbol],
+  dropped: Int,
+) {
+  require 0 <= dropped <= context.size, every _, times in held { times > 0 }
+  claim total_evidence(held, context) <= total_evidence(held, context[dropped..])
+
+  prove every entry in held.entry_list() {
+    entry.value * times_continued(entry.key, context, entry.key.size)
+      <= entry.value * times_continued(entry.key, context[dropped..], entry.key.size)
+  } by {
+    ending_is_continued_too(entry.key, context, dropped, entry.key.size)
+  }
+}
+
 proof fn continued_is_followed<Symbol: Key + Owned + Copy>(
   sequence: [Symbol],
   context: [Symbol],

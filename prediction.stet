@@ -10,28 +10,63 @@ pub type Prediction<Symbol: Key + Owned + Copy> {
   node: read Node<Symbol>,
 }
 
-pub fn lookup<Symbol: Key + Owned + Copy>(
+internal fn lookup<Symbol: Key + Owned + Copy>(
   windows: Node<Symbol>,
   max_context: Size,
   history: [Symbol],
   min_evidence: Int,
 ) -> Prediction<Symbol>? {
+  proved require endings_have_more(windows)
   claim is_right(result, windows, max_context, history, min_evidence)
 
+  // Each try walks down from the root. The endings of a usable context are usable too, so a binary
+  // search will do. It starts with the longest ending, which is often the answer.
   longest = min(max_context, history.size)
-  for context_size in reverse 0..longest + 1 {
-    invariant every size in context_size..longest + 1 {
+  var found: Prediction<Symbol>? = none
+  var low: Int = 0, high: Int = longest, context_size: Int = longest
+  while low <= high {
+    // `found` is the answer among the endings shorter than `low`, and none above `high` is usable.
+    invariant 0 <= low <= high + 1
+      and high <= longest
+      and (low > high or low <= context_size <= high)
+    invariant if found is some(next) {
+      next.context_size == low - 1 and next.is_about(windows, history, min_evidence)
+    } else {
+      low == 0
+    }
+
+    invariant every size in high + 1..longest + 1 {
       not is_usable(windows, history[history.size - size..], min_evidence)
     }
 
-    node = windows.find(history[history.size - context_size..]) else continue
-    prove if not node.children.is_empty() { node.going_on([], node.children.key_at(0)) > 0 }
-    if node.continued >= min_evidence and not node.children.is_empty() {
-      return Prediction { context_size, node }
+    decreases high + 1 - low
+
+    if usable_node(windows, history[history.size - context_size..], min_evidence) is some(node) {
+      found = Prediction { context_size, node }
+      low = context_size + 1
+    } else {
+      proof longer_is_unusable_too(windows, history, context_size, min_evidence)
+      high = context_size - 1
     }
+
+    context_size = (low + high) / 2
   }
 
-  none
+  found
+}
+
+// The context's node, if it has enough evidence and a follower.
+fn usable_node<Symbol: Key + Owned + Copy>(
+  windows: Node<Symbol>,
+  context: [Symbol],
+  min_evidence: Int,
+) -> read Node<Symbol>? {
+  claim (result is not none) == is_usable(windows, context, min_evidence)
+  claim if result is some(node) { has_numbers_of(node, windows, context) }
+
+  node = try windows.find(context)
+  prove if not node.children.is_empty() { node.going_on([], node.children.key_at(0)) > 0 }
+  if node.continued >= min_evidence and not node.children.is_empty() { node } else { none }
 }
 
 // How many times anything followed the context.
@@ -148,6 +183,59 @@ pub spec fn is_usable<Symbol: Key + Owned + Copy>(
   windows.going_past(context) >= min_evidence and windows.has_follower(context)
 }
 
+// Whether a context's endings have its followers at least as often, and at least as much evidence.
+pub spec fn endings_have_more<Symbol: Key + Owned + Copy>(windows: Node<Symbol>) -> Bool {
+  opaque
+  every context: List<Symbol> {
+    every dropped in 0..context.size + 1 {
+      every symbol: Symbol {
+        if windows.going_on(context, symbol) > 0 {
+          windows.going_on(context, symbol) <= windows.going_on(context[dropped..], symbol)
+            and windows.going_past(context) <= windows.going_past(context[dropped..])
+        }
+      }
+    }
+  }
+}
+
+proof fn longer_is_unusable_too<Symbol: Key + Owned + Copy>(
+  windows: Node<Symbol>,
+  history: [Symbol],
+  size: Int,
+  min_evidence: Int,
+) {
+  require endings_have_more(windows), 0 <= size <= history.size
+  require not is_usable(windows, history[history.size - size..], min_evidence)
+  claim every longer in size..history.size + 1 {
+    not is_usable(windows, history[history.size - longer..], min_evidence)
+  } by {
+    context = history[history.size - longer..]
+    prove context[longer - size..] == history[history.size - size..]
+  }
+}
+
+spec fn has_numbers_of<Symbol: Key + Owned + Copy>(
+  node: Node<Symbol>,
+  windows: Node<Symbol>,
+  context: [Symbol],
+) -> Bool {
+  node.continued == windows.going_past(context) and every symbol: Symbol {
+    node.going_on([], symbol) == windows.going_on(context, symbol)
+  }
+}
+
+// Whether this is for a usable ending of the history, and has that ending's numbers.
+spec fn Prediction.is_about(
+  self,
+  windows: Node<Symbol>,
+  history: [Symbol],
+  min_evidence: Int,
+) -> Bool {
+  if @context_size > history.size { return false }
+  context = history[history.size - @context_size..]
+  is_usable(windows, context, min_evidence) and has_numbers_of(@node, windows, context)
+}
+
 // Whether a lookup found the longest usable ending if there is one, with that ending's numbers.
 pub spec fn is_right<Symbol: Key + Owned + Copy>(
   found: Prediction<Symbol>?,
@@ -161,13 +249,8 @@ pub spec fn is_right<Symbol: Key + Owned + Copy>(
     not is_usable(windows, history[history.size - size..], min_evidence)
   }
 
-  if next.context_size > longest { return false }
-  context = history[history.size - next.context_size..]
-  is_usable(windows, context, min_evidence)
-    and next.node.continued == windows.going_past(context)
-    and (every symbol: Symbol {
-      next.node.going_on([], symbol) == windows.going_on(context, symbol)
-    })
+  next.context_size <= longest
+    and next.is_about(windows, history, min_evidence)
     and every size in next.context_size + 1..longest + 1 {
       not is_usable(windows, history[history.size - size..], min_evidence)
     }

@@ -101,3 +101,30 @@ proof fn windows_are_shallow<Symbol: Key + Owned + Copy>(counts: Counts<Symbol>)
 
   trie.ends_in_time(counts.windows, 0)
 }
+
+// What a lookup's binary search relies on.
+proof fn endings_have_more_in_a_trie<Symbol: Key + Owned + Copy>(counts: Counts<Symbol>) {
+  claim prediction.endings_have_more(counts.windows)
+
+  prove every context: List<Symbol> {
+    every dropped in 0..context.size + 1 {
+      every symbol: Symbol {
+        counts.windows.going_on(context, symbol)
+            <= counts.windows.going_on(context[dropped..], symbol)
+          and counts.windows.going_past(context) <= counts.windows.going_past(context[dropped..])
+      }
+    }
+  } by {
+    meaning.ending_totals_more(counts.sequences, context, dropped, symbol)
+    meaning.ending_has_more_evidence(counts.sequences, context, dropped)
+  }
+}
+
+// Pruning keeps that true, since an ending's entry outranks the longer one's.
+proof fn endings_have_more_in_a_copy<Symbol: Key + Owned + Copy>(
+  whole: Node<Symbol>,
+  kept: Node<Symbol>,
+) {
+  require prediction.endings_have_more(whole), trie.keeps_the_commonest(whole, kept)
+  claim prediction.endings_have_more(kept)
+}
