@@ -56,6 +56,7 @@ fn Node.cutoff_for(self, budget: Size) -> Cutoff {
   tiers.sort_with((a, b) => a.outranks(b))
   proof {
     tiers_are_bounded(self, 0)
+    every_node_is_above_zero(self, Tier { count: 0, size: 0 }, 0)
     prove lists_the_tiers(self, tiers)
   }
 

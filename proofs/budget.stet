@@ -81,20 +81,58 @@ spec fn tier_at(tiers: [Tier], at: Int) -> Tier {
   if 0 <= at < tiers.size { tiers[at] } else { Tier { count: 0, size: 0 } }
 }
 
+// The lemmas below spell out their steps about sums. The prover can find those for Int and Text,
+// but only by a long search, which may fail for an importer's type.
+proof fn shares_add_up<Symbol: Key + Owned + Copy>(node: Node<Symbol>, tier: Tier, depth: Int) {
+  require node.is_shallow(depth)
+  claim node.nodes_in(tier, depth)
+    == node.children.entry_list().sum(entry => entry.value.share_in(tier, depth + 1))
+  claim node.nodes_above(tier, depth)
+    == node.children.entry_list().sum(entry => entry.value.share_above(tier, depth + 1))
+}
+
+proof fn children_add_up<Symbol: Key + Owned + Copy>(node: Node<Symbol>) {
+  claim node.nodes_below() == node.children.entry_list().sum(entry => 1 + entry.value.nodes_below())
+
+  nodes_add_up(node, node.children.size)
+}
+
+proof fn every_node_is_above_zero<Symbol: Key + Owned + Copy>(
+  node: Node<Symbol>,
+  tier: Tier,
+  depth: Int,
+) {
+  require node.is_shallow(depth), tier.count == 0
+  decreases (1 << 48) - depth
+  claim node.nodes_above(tier, depth) == node.nodes_below()
+
+  prove every entry in node.children.entry_list() {
+    entry.value.share_above(tier, depth + 1) == 1 + entry.value.nodes_below()
+  } by {
+    prove entry.value.is_shallow(depth + 1) and entry.value.is_over(tier, depth + 1)
+    every_node_is_above_zero(entry.value, tier, depth + 1)
+  }
+
+  // Equal shares make equal sums.
+  shares_add_up(node, tier, depth)
+  children_add_up(node)
+  sum_same(
+    node.children.entry_list(),
+    entry => entry.value.share_above(tier, depth + 1),
+    entry => 1 + entry.value.nodes_below(),
+  )
+}
+
 proof fn tiers_are_bounded<Symbol: Key + Owned + Copy>(node: Node<Symbol>, depth: Int) {
   require node.is_shallow(depth)
   decreases (1 << 48) - depth
   claim node.nodes_above(Tier { count: Int.max_value(), size: 0 }, depth) == 0
   claim node.nodes_in(Tier { count: Int.max_value(), size: 0 }, depth) == 0
-  claim node.nodes_above(Tier { count: 0, size: 0 }, depth) == node.nodes_below()
 
-  tiers_fit(node, Tier { count: Int.max_value(), size: 0 }, depth)
-  nodes_add_up(node, node.children.size)
   prove every entry in node.children.entry_list() {
     entry.value.is_shallow(depth + 1)
       and entry.value.share_above(Tier { count: Int.max_value(), size: 0 }, depth + 1) == 0
-      and entry.value.share_above(Tier { count: 0, size: 0 }, depth + 1)
-        == 1 + entry.value.nodes_below()
+      and entry.value.share_in(Tier { count: Int.max_value(), size: 0 }, depth + 1) == 0
   } by {
     tiers_are_bounded(entry.value, depth + 1)
   }
@@ -106,7 +144,6 @@ proof fn tiers_fit<Symbol: Key + Owned + Copy>(node: Node<Symbol>, tier: Tier, d
   claim node.nodes_above(tier, depth) + node.nodes_in(tier, depth) <= node.nodes_below()
   claim if tier.count <= 0 or tier.size <= 0 { node.nodes_in(tier, depth) == 0 }
 
-  nodes_add_up(node, node.children.size)
   prove every entry in node.children.entry_list() {
     entry.value.is_shallow(depth + 1)
       and entry.value.share_above(tier, depth + 1) + entry.value.share_in(tier, depth + 1)
@@ -115,6 +152,21 @@ proof fn tiers_fit<Symbol: Key + Owned + Copy>(node: Node<Symbol>, tier: Tier, d
   } by {
     tiers_fit(entry.value, tier, depth + 1)
   }
+
+  // Each child's shares fit, so their sums do.
+  shares_add_up(node, tier, depth)
+  children_add_up(node)
+  two_sums_fit(
+    node.children.entry_list(),
+    entry => entry.value.share_above(tier, depth + 1),
+    entry => entry.value.share_in(tier, depth + 1),
+    entry => 1 + entry.value.nodes_below(),
+  )
+}
+
+proof fn two_sums_fit<T: Exact>(items: [T], a: fn(T) -> Int, b: fn(T) -> Int, whole: fn(T) -> Int) {
+  require every item in items { a(item) + b(item) <= whole(item) }
+  claim items.sum(a) + items.sum(b) <= items.sum(whole)
 }
 
 // If no node is between two tiers, then those above the lower are those in the higher or above it.
@@ -202,22 +254,55 @@ proof fn candidates_have_it_all<Symbol: Key + Owned + Copy>(
     descendants_rank_lower(child, tier, depth + 1)
   }
 
-  sum_by_keys(SpecMap.of(node.children), candidates, child => child.share_in(tier, depth + 1))
-  sum_by_keys(SpecMap.of(node.children), candidates, child => child.share_above(tier, depth + 1))
+  // So summing over the candidates is the same as summing over all the children.
+  shares_add_up(node, tier, depth)
+  sum_by_children(
+    node,
+    candidates,
+    key => node.child_in(key, tier, depth),
+    child => child.share_in(tier, depth + 1),
+  )
+  sum_by_children(
+    node,
+    candidates,
+    key => node.child_above(key, tier, depth),
+    child => child.share_above(tier, depth + 1),
+  )
+}
+
+proof fn sum_by_children<Symbol: Key + Owned + Copy>(
+  node: Node<Symbol>,
+  keys: [Symbol],
+  share_for: fn(Symbol) -> Int,
+  share: fn(Node<Symbol>) -> Int,
+) {
+  require keys.all_distinct(key => key)
+  require every key in keys {
+    node.children.get(key) is some(child) and share_for(key) == share(child)
+  }
+
+  require every key, child in node.children { keys.has(key) or share(child) == 0 }
+  claim keys.sum(share_for) == node.children.entry_list().sum(entry => share(entry.value))
+
+  sum_by_keys(SpecMap.of(node.children), keys, share_for, share)
 }
 
 proof fn sum_by_keys<Symbol: Key + Owned + Copy>(
   children: SpecMap<Symbol, Node<Symbol>>,
   keys: [Symbol],
+  share_for: fn(Symbol) -> Int,
   share: fn(Node<Symbol>) -> Int,
 ) {
   require keys.all_distinct(key => key)
+  require every key in keys {
+    children.get(key) is some(child) and share_for(key) == share(child)
+  }
+
   require every entry in children.entry_list() { keys.has(entry.key) or share(entry.value) == 0 }
   decreases keys.size
-  claim keys.sum(key => if children.get(key) is some(child) { share(child) } else { 0 })
-    == children.entry_list().sum(entry => share(entry.value))
+  claim keys.sum(share_for) == children.entry_list().sum(entry => share(entry.value))
 
   if keys.last() is some(last) {
-    sum_by_keys(children.without(last), keys[..keys.size - 1], share)
+    sum_by_keys(children.without(last), keys[..keys.size - 1], share_for, share)
   }
 }

@@ -1,7 +1,7 @@
 #!/bin/sh
 # Proves a program whose own claims rely on this package's, which Stet then proves again for that
 # program's symbol type. A proof that takes a long search for Int or Text may be lost for another.
-# Run it from the package's folder after changing a proof. It takes a few minutes.
+# Run it from the package's folder after changing a proof. It takes a minute or two.
 set -eu
 
 package=$PWD
@@ -18,6 +18,8 @@ try() {
 import local/context_counts { Counts }
 
 type Symbol = $2
+
+fn label<T: Shown>(symbol: T) -> Text { "{symbol}" }
 
 fn suggestions(counts: Counts<Symbol>) -> Int {
   claim result <= 3
@@ -48,7 +50,7 @@ STET
 
 try named 'home | search | cart' 's.name' ':home'
 try numbered 'home | search | cart | pay | help' 'Int(s)' ':home'
-try recursive 'word(Text) | group(List<Symbol>)' '"{s}"' ':word("a")'
+try recursive 'word(Text) | group(List<Symbol>)' 'label(s)' ':word("a")'
 try byte 'u8' 's' '1'
 try optional 'Int?' 's else 0' 'none'
 try pair '(Char, Bool)' 's' "('a', true)"
