@@ -416,8 +416,6 @@ pub proof fn pruning_is_faithful<Symbol: Key + Owned + Copy>(
   claim small.count(context, symbol) == counts.count(context, symbol)
     or small.count(context, symbol) == 0
   claim small.count(context, symbol) <= small.count(context[dropped..], symbol)
-
-  longer_is_never_higher(counts, context, dropped, symbol)
 }
 
 // A pruned copy's lookup uses the longest ending that has enough evidence in the whole trie and a

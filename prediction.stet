@@ -45,6 +45,7 @@ internal fn lookup<Symbol: Key + Owned + Copy>(
       found = Prediction { context_size, node }
       low = context_size + 1
     } else {
+      // This is why the longer endings can be skipped.
       proof longer_is_unusable_too(windows, history, context_size, min_evidence)
       high = context_size - 1
     }
@@ -209,6 +210,7 @@ proof fn longer_is_unusable_too<Symbol: Key + Owned + Copy>(
   claim every longer in size..history.size + 1 {
     not is_usable(windows, history[history.size - longer..], min_evidence)
   } by {
+    // The unusable ending is also an ending of the longer one.
     context = history[history.size - longer..]
     prove context[longer - size..] == history[history.size - size..]
   }

@@ -109,18 +109,12 @@ proof fn every_node_is_above_zero<Symbol: Key + Owned + Copy>(
   prove every entry in node.children.entry_list() {
     entry.value.share_above(tier, depth + 1) == 1 + entry.value.nodes_below()
   } by {
-    prove entry.value.is_shallow(depth + 1) and entry.value.is_over(tier, depth + 1)
     every_node_is_above_zero(entry.value, tier, depth + 1)
   }
 
   // Equal shares make equal sums.
   shares_add_up(node, tier, depth)
   children_add_up(node)
-  sum_same(
-    node.children.entry_list(),
-    entry => entry.value.share_above(tier, depth + 1),
-    entry => 1 + entry.value.nodes_below(),
-  )
 }
 
 proof fn tiers_are_bounded<Symbol: Key + Owned + Copy>(node: Node<Symbol>, depth: Int) {
@@ -156,17 +150,6 @@ proof fn tiers_fit<Symbol: Key + Owned + Copy>(node: Node<Symbol>, tier: Tier, d
   // Each child's shares fit, so their sums do.
   shares_add_up(node, tier, depth)
   children_add_up(node)
-  two_sums_fit(
-    node.children.entry_list(),
-    entry => entry.value.share_above(tier, depth + 1),
-    entry => entry.value.share_in(tier, depth + 1),
-    entry => 1 + entry.value.nodes_below(),
-  )
-}
-
-proof fn two_sums_fit<T: Exact>(items: [T], a: fn(T) -> Int, b: fn(T) -> Int, whole: fn(T) -> Int) {
-  require every item in items { a(item) + b(item) <= whole(item) }
-  claim items.sum(a) + items.sum(b) <= items.sum(whole)
 }
 
 // If no node is between two tiers, then those above the lower are those in the higher or above it.
