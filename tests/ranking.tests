@@ -62,3 +62,11 @@ test "every context's followers are ranked as the model ranks them" (
     }
   }
 }
+
+test "a key that's NaN still ranks and prunes by count" {
+  counts = of_lines(0, ["d c c b b b a"])
+  next = counts.lookup([]) else panic("no answer")
+  expect next.best_by(3, _ => 0.0 / 0.0).map(follower => follower.count) == [3, 2, 1]
+  small = counts.pruned_by(3, _ => 0.0 / 0.0)
+  expect small.entry_count() == 3 and small.count([], "b") == 3 and small.count([], "c") == 2
+}
