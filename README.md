@@ -26,7 +26,7 @@ fn main() {
 That prints `commit: 2 of 3` and `deploy: 1 of 3`. demo/main.stet also merges and prunes. Build and run it with `stet run demo/main.stet`.
 
 ## Calls
-A symbol can be anything that can be a Map's key and can be copied, such as a Text, a number, a record or a variant.
+A symbol can be anything that can be a Map's key and can be copied, such as a Text, an integer, a record or a variant. It can't be a float, or a borrow such as a Str.
 
 | `Counts<Symbol>` | What it does |
 |-|-|
@@ -41,17 +41,19 @@ A symbol can be anything that can be a Map's key and can be copied, such as a Te
 
 `add` and `merge` fail with `Overflow` if a total wouldn't fit in an Int. A call that fails changes nothing.
 
+`max_context`, `max_entries` and `limit` are Sizes, from 0 to 2^56. For no limit, pass `1 << 56`. An Int outside that range, such as `Int.max_value()`, panics at your call.
+
 | `Prediction<Symbol>` | What it gives |
 |-|-|
 | `context_size` | How many symbols from the end of the history were used. |
 | `evidence()` | How many times anything followed them. |
-| `followers()` | A Map of every follower's count, in an order that means nothing. |
+| `followers()` | A Map of every follower's count. Its order depends on past changes, even ones that were undone. |
 | `count(symbol)` | One follower's count. |
 | `best(limit)` | The commonest followers, in order. |
 
 A Prediction borrows its trie, so keep the result of `followers` or `best` if you need it after a change.
 
-`best` and `pruned` settle ties by the symbols' order, so a removed sequence leaves no trace in them. A variant has no order, so give a key in its place, as in `best_by(3, screen => screen.name)` or `pruned_by(1000, screen => screen.name)`.
+`best` and `pruned` settle ties by the symbols' order, so a removed sequence leaves no trace in them. A variant has no order, so give a key in its place, as in `best_by(3, screen => screen.name)` or `pruned_by(1000, screen => screen.name)`. Give each symbol a different key, or a removed sequence can affect which of two tied symbols you get.
 
 A `Pruned` has `lookup`, `count` and `entry_count`. Its evidence still includes the followers that were dropped, and a lookup falls back from a context that has none left.
 
@@ -77,12 +79,12 @@ Each symbol that's added or removed touches up to `max_context + 1` entries. A l
 
 **Pruning**
 - A pruned copy has exactly `max_entries` entries, or all of them if there are fewer.
-- Every count that it keeps is the true one. None is kept while a higher one is dropped, or an equal one with a shorter context, or an equal one of the same length with smaller symbols or keys.
+- Every count that it keeps is the true one. None is kept while a higher one is dropped, or an equal one with a shorter context, or an equal one of the same length whose symbol or key is smaller where the two first differ.
 - Its `lookup` uses the longest ending that had enough evidence in the trie and still has a follower, and gives that evidence and the counts that were kept.
 
 **Not panicking.** No call in the tables above panics, and nor does one on a `Pruned`, except in these ways:
 - It runs out of memory.
-- It runs out of stack. Calls recurse as deep as the longest context that's held, and so does `==`. A depth of 10,000 is tested, 30,000 worked when it was tried by hand, and a million panics.
+- It runs out of stack. Calls recurse as deep as the longest context that's held, and so does `==`. A depth of 10,000 is tested. When it was tried by hand, every call worked at 60,000, `pruned` panicked at 150,000, and `add` at a million.
 - `entry_count` meets 2^63 entries, which no memory could hold. That's checked at run time.
 - Your key function panics.
 
@@ -96,6 +98,6 @@ Each symbol that's added or removed touches up to `max_context + 1` entries. A l
 ### What's only tested
 - Variants as symbols, against a plain model.
 - That a program which imports the package can be released, with five kinds of symbol, in test/release.sh.
-- That two pruned copies are `==` if their tries are, and that later changes to a trie don't reach a copy.
+- That two copies from `pruned` are `==` if their tries are, and that later changes to a trie don't reach a copy.
 - The failures' messages, and running at full size: a million words in test/large.stet, and a deep context in test/deep.stet.
 - That falling back is quick, in test/lookup_time.stet. No test checks any other speed, or the memory.
