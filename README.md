@@ -84,7 +84,7 @@ Each symbol that's added or removed touches up to `max_context + 1` entries. A l
 
 **Not panicking.** No call in the tables above panics, and nor does one on a `Pruned`, except in these ways:
 - It runs out of memory.
-- It runs out of stack. Calls recurse as deep as the longest context that's held, and so does `==`. A depth of 10,000 is tested. When it was tried by hand, every call worked at 60,000, `pruned` panicked at 150,000, and `add` at a million.
+- It runs out of stack. Calls recurse as deep as the longest context that's held, and so does `==`. A depth of 10,000 is tested. By hand, adding, looking up, pruning and removing worked at 60,000, `pruned` panicked at 150,000, and `add` at a million.
 - `entry_count` meets 2^63 entries, which no memory could hold. That's checked at run time.
 - Your key function panics.
 
