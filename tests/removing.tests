@@ -1,6 +1,6 @@
 import context_counts { Counts, NotAdded }
 import ./helpers { expect_same_counts, of_lines, of_model, words }
-import ./model { MaxContext, Model, Screen, Sequence }
+import ./model { MaxContext, Model, Screen, Sequence, Sequences, all_contexts }
 
 test "removing an earlier sequence leaves what the later ones would have made" {
   var counts = of_lines(2, ["a b c", "a b d", "b c"])
@@ -57,4 +57,24 @@ test "adds and removals in any order agree with the model" (max_context: MaxCont
   }
 
   expect_same_counts(counts, model)
+}
+
+test "removed sequences leave no trace in any ranked list or pruned copy" (
+  max_context: MaxContext,
+  removed: Sequences,
+  kept: Sequences,
+) {
+  var counts = of_model(Model { max_context, sequences: removed + kept.reversed() })
+  for sequence in removed { counts.remove(sequence) }
+  fresh = of_model(Model { max_context, sequences: kept })
+
+  for history in all_contexts(max_context) {
+    expect counts.lookup(history)?.best_by(2, screen => screen.name)
+      == fresh.lookup(history)?.best_by(2, screen => screen.name)
+  }
+
+  for budget in 0..=fresh.entry_count() {
+    expect counts.pruned_by(budget, screen => screen.name)
+      == fresh.pruned_by(budget, screen => screen.name)
+  }
 }
