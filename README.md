@@ -37,6 +37,7 @@ A symbol can be anything that can be a Map's key and can be copied, such as a Te
 | `count(context, symbol)` | Returns one count, with no falling back. |
 | `merge(other)` | Adds all of the other trie's sequences, at this trie's `max_context`. |
 | `pruned(max_entries)` | Returns a read-only `Pruned` copy of the entries with the highest counts. An entry is one symbol's count after one context. |
+| `held_sequences()` | Returns a Map of each different sequence that's held, with how often. Its order means nothing. |
 | `times_held(sequence)`, `sequence_count`, `symbol_count()`, `entry_count()` | Say how much is held. |
 
 `add` and `merge` fail with `Overflow` if a total wouldn't fit in an Int. A call that fails changes nothing.

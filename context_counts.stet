@@ -151,6 +151,18 @@ pub fn Counts.times_held(self, sequence: [Symbol]) -> Int {
   @sequences.get(sequence) else 0
 }
 
+// Each different sequence that's held, with how many times. Their order means nothing. It's a copy,
+// so they can be removed while looping over it.
+pub fn Counts.held_sequences(self) -> Map<List<Symbol>, Int> {
+  claim never panics
+  claim every sequence: List<Symbol> {
+    result.get(sequence)
+      == if @times_held(sequence) > 0 { some(@times_held(sequence)) } else { none }
+  }
+
+  @sequences
+}
+
 // The number of symbols in all the sequences that are held, counting repeats.
 pub fn Counts.symbol_count(self) -> Int {
   claim never panics

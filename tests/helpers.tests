@@ -26,6 +26,7 @@ pub fn of_model_as_numbers(model: Model) -> Counts<Int> {
 }
 
 pub fn expect_same_counts(counts: Counts<Screen>, model: Model) {
+  expect counts.held_sequences() == model.held_sequences()
   expect counts.sequence_count == model.sequences.size
   expect counts.symbol_count() == model.sequences.sum(sequence => sequence.size)
   for context in all_contexts(model.max_context + 1) {

@@ -21,6 +21,15 @@ pub fn Model.count(self, context: [Screen], symbol: Screen) -> Int {
   count
 }
 
+pub fn Model.held_sequences(self) -> Map<List<Screen>, Int> {
+  var held = Map<List<Screen>, Int>()
+  for sequence in @sequences {
+    held[sequence] = @sequences.count(other => other == sequence)
+  }
+
+  held
+}
+
 pub data Answer { context_size: Int, evidence: Int, followers: Map<Screen, Int> }
 
 pub fn Model.lookup(self, history: [Screen], min_evidence: Int) -> Answer? {

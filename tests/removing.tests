@@ -28,6 +28,15 @@ test "a sequence is refused even if all its pieces were added" {
   expect counts == of_lines(1, ["a b a c a"])
 }
 
+test "the listing is enough to remove everything" {
+  var counts = of_lines(1, ["a b", "", "b", "a b"])
+  for sequence, times in counts.held_sequences() {
+    for _ in 0..times { counts.remove(sequence) }
+  }
+
+  expect counts == Counts<Text>.new(1) and counts.held_sequences().is_empty()
+}
+
 type Step = add(Sequence) | remove(Sequence) | add_again(u8) | remove_held(u8)
 type Steps = List<Step> where it.size <= 24
 
