@@ -1,0 +1,49 @@
+// Wraps saved contents so that damage and a later format can be told apart. Every version of the
+// format has to keep this layout, or earlier releases would report its bytes as damaged.
+
+import crc
+
+const magic = "CtxC"
+const version: u32 = 1
+
+// The header has the magic, the version in 4 bytes, and the size of the contents in 8.
+const header_size = 16
+const checksum_size = 4
+
+// Why some bytes couldn't be loaded.
+pub type LoadError = damaged | wrong_kind | newer_format | context_too_long
+
+LoadError is Shown {
+  fn text(self) -> Text {
+    match self {
+      :damaged => "the bytes are damaged, or aren't a saved trie or pruned copy with these symbols"
+      :wrong_kind => "a trie can't be loaded as a pruned copy, or a pruned copy as a trie"
+      :newer_format => "the bytes were saved in a newer format than this release can read"
+      :context_too_long => "the saved context length is greater than the max_context that was given"
+    }
+  }
+}
+
+pub fn wrap(contents: [u8]) -> List<u8> {
+  var saved = copy magic.bytes
+  saved.put_le32(version)
+  saved.put_le64(u64(contents.size))
+  saved.extend(contents)
+  saved.put_le32(crc.crc32(0, saved))
+  saved
+}
+
+// Returns the contents, if the bytes are intact and in this version of the format.
+pub fn unwrap(saved: [u8]) -> [u8] fails LoadError {
+  end = saved.size - checksum_size
+  if end < header_size or not saved.starts_with(magic) { fail :damaged }
+
+  // The checksum alone would miss a cut or an addition that happens to end in the right one.
+  if saved.load_le64(8) != u64(end - header_size) { fail :damaged }
+  if saved.load_le32(end) != crc.crc32(0, saved[..end]) { fail :damaged }
+
+  saved_version = saved.load_le32(4)
+  if saved_version > version { fail :newer_format }
+  if saved_version == 0 { fail :damaged }
+  saved[header_size..end]
+}
