@@ -4,13 +4,18 @@ pub module
 
 part proofs/totals
 
+import bytes { Anywhere, Bytes }
+import ./envelope
 import ./meaning { ending, total_count, total_evidence, total_symbols }
 import ./prediction
+import ./saving
 import ./trie { Node }
 import ./windowing
 
 pub type Prediction<Symbol: Key + Owned + Copy> = prediction.Prediction<Symbol>
 pub type Follower<Symbol: Owned> = prediction.Follower<Symbol>
+pub type LoadError = envelope.LoadError
+pub type UnwritableSymbol = saving.UnwritableSymbol
 
 // Counts what followed every context of up to max_context symbols, in the sequences that it holds.
 pub type Counts<Symbol: Key + Owned + Copy> {
@@ -95,17 +100,28 @@ pub fn Counts.merge(edit self, other: Counts<Symbol>) fails Overflow {
   }
 
   if not @has_room(other.sequence_count, other.symbol_count()) { fail Overflow {} }
-  for sequence, times in other.sequences {
+  @add_all(other.sequences)
+}
+
+fn Counts.add_all(edit self, more: Map<List<Symbol>, Int>) {
+  proved require every _, times in more { times > 0 }
+  proved require not @would_overflow(more.values().sum(), total_symbols(more))
+  claim @max_context == old @max_context
+  claim every key: List<Symbol> {
+    @times_held(key) == (old self).times_held(key) + (more.get(key) else 0)
+  }
+
+  for sequence, times in more {
     // What's held and what's still to come add up to the totals that were found to fit.
     invariant @sequence_count + _rest.entry_list().sum(entry => entry.value)
-      == old @sequence_count + other.sequence_count
+      == old @sequence_count + more.values().sum()
     invariant total_symbols(@sequences)
         + _rest.entry_list().sum(entry => entry.value * entry.key.size)
-      == total_symbols(old @sequences) + total_symbols(other.sequences)
+      == total_symbols(old @sequences) + total_symbols(more)
     invariant @max_context == old @max_context
     invariant every key: List<Symbol> {
       @times_held(key) + (_rest.get(key) else 0)
-        == (old self).times_held(key) + other.times_held(key)
+        == (old self).times_held(key) + (more.get(key) else 0)
     }
 
     @add_times(sequence, times)
@@ -227,6 +243,24 @@ pub fn Counts.entry_count(self) -> Int {
   claim result == @windows.nodes_below()
 
   @windows.descendant_count()
+}
+
+// Returns bytes that `Counts.from_bytes` loads. Equal tries give identical ones.
+pub fn Counts.to_bytes<Symbol: Key + Owned + Copy + Bytes<Anywhere>>(self) -> List<u8>
+    fails UnwritableSymbol {
+  saving.trie_bytes(@max_context, @sequences)
+}
+
+// Loads a trie that was saved with a context length of at most max_context, and keeps that length.
+// Give a limit if you don't trust the bytes, since counting long contexts is costly.
+pub fn Counts.from_bytes<Symbol: Key + Owned + Copy + Bytes<Anywhere>>(
+  saved: [u8],
+  max_context: Size = Size.largest(),
+) -> Counts<Symbol> fails LoadError {
+  (saved_context, sequences) = saving.read<Symbol>(saved, max_context)
+  var counts = Counts<Symbol>.new(saved_context)
+  counts.add_all(sequences)
+  counts
 }
 
 // Returns a read-only copy of the max_entries entries with the highest counts. Among equal counts

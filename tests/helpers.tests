@@ -9,6 +9,10 @@ pub fn of_lines(max_context: Size, lines: [Str]) -> Counts<Text> {
   counts
 }
 
+pub fn sessions() -> Counts<Text> {
+  of_lines(2, ["edit test commit", "pull test commit", "pull test deploy"])
+}
+
 // A new trie that has been given just the model's sequences.
 pub fn of_model(model: Model) -> Counts<Screen> {
   var counts = Counts<Screen>.new(model.max_context)

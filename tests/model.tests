@@ -1,11 +1,15 @@
 // A slow and obvious version of the package, written from the spec. It calls none of the real code.
 
+import bytes { Bytes }
+
 // With only three symbols, generated sequences often overlap. A variant has no order, so this also
 // shows that a symbol doesn't need one.
 pub type Screen = home | search | cart
 pub type Sequence = List<Screen> where it.size <= 8
 pub type Sequences = List<Sequence> where it.size <= 8
 pub type MaxContext = Int where 0 <= it <= 3
+
+pub Screen is Bytes
 
 pub data Model { max_context: Int, sequences: List<Sequence> = [] }
 

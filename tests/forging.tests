@@ -1,0 +1,41 @@
+// Makes bytes that look intact, whatever they hold. It's written from FORMAT.md, and calls none of
+// the real code.
+
+import bytes
+import crc
+import ./helpers { words }
+
+pub fn forge(kind: u8, max_context: u64, body: [u8], version: u32 = 1) -> List<u8> {
+  var forged = concat([
+    "CtxC",
+    version.le_bytes(),
+    u64(9 + body.size).le_bytes(),
+    [kind],
+    max_context.le_bytes(),
+    body,
+  ])
+  forged.put_le32(crc.crc32(0, forged))
+  forged
+}
+
+pub fn body_of(saved: [u8]) -> [u8] { saved[25..saved.size - 4] }
+
+// Each row has a line of words, and how many times it's held.
+pub fn forge_trie(max_context: u64, rows: [(Str, Int)]) -> List<u8> {
+  forge(
+    'T',
+    max_context,
+    bytes.encode(rows.map(((line, times)) => (bytes.encode(words(line)), times))),
+  )
+}
+
+// Calls `check` on every shorter beginning, with every extra byte, and with every one byte changed.
+pub fn for_each_damaged(saved: [u8], check: fn([u8])) {
+  for size in 0..saved.size { check(saved[..size]) }
+  for byte in 0..256 {
+    check(concat([saved, [u8(byte)]]))
+    for at in 0..saved.size {
+      if saved[at] != byte { check(concat([saved[..at], [u8(byte)], saved[at + 1..]])) }
+    }
+  }
+}
