@@ -257,7 +257,8 @@ pub fn Counts.from_bytes<Symbol: Key + Owned + Copy + Bytes<Anywhere>>(
   saved: [u8],
   max_context: Size = Size.largest(),
 ) -> Counts<Symbol> fails LoadError {
-  (saved_context, sequences) = saving.read<Symbol>(saved, max_context)
+  (saved_context, body) = saving.read<Symbol>(saved, max_context)
+  :trie(sequences) = body else fail :wrong_kind
   var counts = Counts<Symbol>.new(saved_context)
   counts.add_all(sequences)
   counts
@@ -345,6 +346,23 @@ pub fn Pruned.entry_count(self) -> Int {
   claim result == @windows.nodes_below()
 
   @windows.descendant_count()
+}
+
+// Returns bytes that `Pruned.from_bytes` loads. Equal copies give identical ones, which have no
+// symbols but those of the entries that were kept.
+pub fn Pruned.to_bytes<Symbol: Key + Owned + Copy + Bytes<Anywhere>>(self) -> List<u8>
+    fails UnwritableSymbol {
+  saving.pruned_bytes(@max_context, @windows)
+}
+
+// Loads a copy that was saved with a context length of at most max_context, and keeps that length.
+pub fn Pruned.from_bytes<Symbol: Key + Owned + Copy + Bytes<Anywhere>>(
+  saved: [u8],
+  max_context: Size = Size.largest(),
+) -> Pruned<Symbol> fails LoadError {
+  (saved_context, body) = saving.read<Symbol>(saved, max_context)
+  :pruned(windows) = take body else fail :wrong_kind
+  Pruned { max_context: saved_context, windows }
 }
 
 // The claims above are written in terms of these definitions, which are never compiled.

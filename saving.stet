@@ -4,8 +4,10 @@
 
 import bytes { Anywhere, Bytes }
 import ./envelope { LoadError }
+import ./trie { Node }
 
 const trie_kind: u8 = 'T'
+const pruned_kind: u8 = 'P'
 
 // The contents start with the kind, and the context length in 8 bytes.
 const body_start = 9
@@ -13,6 +15,15 @@ const body_start = 9
 // A sequence's bytes, and how many times it's held. A record would need a line for Bytes, and
 // every importer would then have to accept it as a saved type.
 type SequenceRow = (List<u8>, Int)
+
+// An entry's context size, its symbol's bytes and its count, and then the evidence of the longer
+// context that ends with that symbol.
+type EntryRow = (Int, List<u8>, Int, Int)
+
+// What sound bytes hold, apart from the context length.
+pub type Body<Symbol: Key + Owned + Copy> =
+  | trie(sequences: Map<List<Symbol>, Int>)
+  | pruned(windows: Node<Symbol>)
 
 // A symbol wouldn't load as itself. Its type skips a field, say, or it nests too deeply.
 pub data UnwritableSymbol {}
@@ -35,6 +46,30 @@ pub fn trie_bytes<Symbol: Key + Owned + Copy + Bytes<Anywhere>>(
   wrap(trie_kind, max_context, bytes.encode(rows))
 }
 
+pub fn pruned_bytes<Symbol: Key + Owned + Copy + Bytes<Anywhere>>(
+  max_context: Size,
+  windows: Node<Symbol>,
+) -> List<u8> fails UnwritableSymbol {
+  var rows = List<EntryRow>()
+  write_entries(edit rows, windows, 0)
+  wrap(pruned_kind, max_context, bytes.encode((windows.continued, rows)))
+}
+
+// Here and below, `depth` is the size of the node's context.
+fn write_entries<Symbol: Key + Owned + Copy + Bytes<Anywhere>>(
+  edit rows: List<EntryRow>,
+  node: Node<Symbol>,
+  depth: Int,
+) fails UnwritableSymbol {
+  var followers = node.children.map((symbol, _) => (encode(symbol), symbol))
+  followers.sort_with((a, b) => a.0 < b.0)
+  for (encoded, symbol) in take followers {
+    child = node.children[symbol]
+    rows.push((depth, encoded, child.count(), child.continued))
+    write_entries(edit rows, child, depth + 1)
+  }
+}
+
 fn wrap(kind: u8, max_context: Size, body: [u8]) -> List<u8> {
   var contents: List<u8> = [kind]
   contents.put_le64(u64(max_context))
@@ -50,16 +85,23 @@ fn encode<T: Key + Owned + Bytes<Anywhere>>(value: T) -> List<u8> fails Unwritab
   fail UnwritableSymbol {}
 }
 
-// Returns the context length and the sequences, once they've all been checked. It counts nothing.
+// Returns the context length and the body, once all of it has been checked. It counts nothing.
 pub fn read<Symbol: Key + Owned + Copy + Bytes<Anywhere>>(
   saved: [u8],
   accepted_context: Size,
-) -> (Size, Map<List<Symbol>, Int>) fails LoadError {
+) -> (Size, Body<Symbol>) fails LoadError {
   contents = envelope.unwrap(saved)
-  if contents.size < body_start or contents[0] != trie_kind { fail :damaged }
+  if contents.size < body_start { fail :damaged }
   max_context = Size.of(contents.load_le64(1)) else fail :damaged
   if max_context > accepted_context { fail :context_too_long }
-  (max_context, read_sequences<Symbol>(contents[body_start..]) else fail :damaged)
+
+  body = contents[body_start..]
+  match contents[0] {
+    saving.trie_kind => (max_context, :trie(read_sequences<Symbol>(body) else fail :damaged))
+    saving.pruned_kind =>
+      (max_context, :pruned(read_windows<Symbol>(body, max_context) else fail :damaged))
+    else => fail :damaged
+  }
 }
 
 fn read_sequences<Symbol: Key + Owned + Copy + Bytes<Anywhere>>(
@@ -78,4 +120,42 @@ fn read_sequences<Symbol: Key + Owned + Copy + Bytes<Anywhere>>(
   }
 
   sequences
+}
+
+fn read_windows<Symbol: Key + Owned + Copy + Bytes<Anywhere>>(
+  body: [u8],
+  max_context: Size,
+) -> Node<Symbol>? {
+  (evidence, rows) = try bytes.try_decode<(Int, List<EntryRow>)>(body)
+  var at = 0
+  root = try Node.of(evidence, evidence, try read_followers<Symbol>(rows, edit at, 0, max_context))
+  if at < rows.size { return none }
+
+  // A path below one of the root's children is the ending of the whole path, so this compares each
+  // context with the ending that's one symbol shorter.
+  for _, child in root.children {
+    if not child.is_within(root) { return none }
+  }
+
+  root
+}
+
+// Reads one context's entries, with those of every longer context that starts with it.
+fn read_followers<Symbol: Key + Owned + Copy + Bytes<Anywhere>>(
+  rows: [EntryRow],
+  edit at: Int,
+  depth: Int,
+  max_context: Size,
+) -> Map<Symbol, Node<Symbol>>? {
+  var followers = Map<Symbol, Node<Symbol>>()
+  while rows.get(at) is some((context_size, encoded, count, evidence)) and context_size == depth {
+    if depth > max_context or (depth == max_context and evidence > 0) { return none }
+    symbol = try bytes.try_decode<Symbol>(encoded)
+    if followers.has(symbol) { return none }
+    at += 1
+    children = try read_followers<Symbol>(rows, edit at, depth + 1, max_context)
+    followers[symbol] = try Node.of(count, evidence, children)
+  }
+
+  followers
 }

@@ -20,6 +20,22 @@ pub type Node<Symbol: Key + Owned + Copy> {
 
 pub fn Node.new() -> Node<Symbol> { Node {} }
 
+// Makes a node that `count` paths reach, or returns none if the numbers don't add up.
+pub fn Node.of(
+  count: Int,
+  continued: Int,
+  take children: Map<Symbol, Node<Symbol>>,
+) -> Node<Symbol>? {
+  if continued < 0 or continued > count { return none }
+  var left = continued
+  for _, child in children {
+    if child.count() == 0 or child.count() > left { return none }
+    left -= child.count()
+  }
+
+  Node { ended: count - continued, continued, children }
+}
+
 // The number of paths that reach this node.
 pub fn Node.count(self) -> Int { @ended + @continued }
 
@@ -47,6 +63,17 @@ pub fn Node.count_after(self, prefix: [Symbol], symbol: Symbol) -> Int {
   claim result == @going_on(prefix, symbol)
 
   if @find(prefix) is some(node) { node.child_count(symbol) } else { 0 }
+}
+
+// Whether no prefix has more paths that reach it, or that go past it, than in the other bag.
+pub fn Node.is_within(self, other: Node<Symbol>) -> Bool {
+  if @count() > other.count() or @continued > other.continued { return false }
+  for symbol, child in @children {
+    twin = other.children.get(symbol) else return false
+    if not child.is_within(twin) { return false }
+  }
+
+  true
 }
 
 // Adds a path, the given number of times.

@@ -29,6 +29,17 @@ pub fn forge_trie(max_context: u64, rows: [(Str, Int)]) -> List<u8> {
   )
 }
 
+// Each row has an entry's context and symbol as a line of words, its count, and the evidence of
+// that whole line.
+pub fn forge_copy(max_context: u64, total: Int, rows: [(Str, Int, Int)]) -> List<u8> {
+  entries = rows.map(((line, count, evidence)) => {
+    path = words(line)
+    (path.size - 1, bytes.encode(Text(path.last() else "")), count, evidence)
+  })
+
+  forge('P', max_context, bytes.encode((total, entries)))
+}
+
 // Calls `check` on every shorter beginning, with every extra byte, and with every one byte changed.
 pub fn for_each_damaged(saved: [u8], check: fn([u8])) {
   for size in 0..saved.size { check(saved[..size]) }
