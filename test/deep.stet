@@ -1,7 +1,7 @@
 // Runs every call on a context of 10,000 symbols. Calls recurse once for each symbol of a context,
 // and running out of stack is a panic that the proofs leave out.
 
-import context_counts { Counts }
+import context_counts { Counts, Pruned }
 
 const depth = 10_000
 
@@ -24,6 +24,9 @@ fn main() {
   small = counts.pruned(depth)
   check(small.entry_count() == depth, "the budget is filled")
   check(small.lookup(sequence)?.context_size == depth - 1, "only the deepest entry is dropped")
+
+  check(Counts<Int>.from_bytes(counts.to_bytes()) == counts, "the trie loads")
+  check(Pruned<Int>.from_bytes(small.to_bytes()) == small, "the copy loads")
 
   var merged = Counts<Int>.new(depth)
   merged.merge(counts)

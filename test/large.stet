@@ -1,6 +1,6 @@
 // Runs every call on a million words, whose frequencies fall off as they do in real text.
 
-import context_counts { Counts }
+import context_counts { Counts, Pruned }
 import random
 
 const sentence_count = 50_000
@@ -32,6 +32,21 @@ fn lap(edit start: MonotonicTime, what: Str) {
   start = now
 }
 
+fn save_and_load(counts: Counts<Text>, small: Pruned<Text>) {
+  var start = Clock.monotonic()
+  saved = counts.to_bytes()
+  lap(edit start, "save the trie in {saved.size} bytes")
+  loaded = Counts<Text>.from_bytes(saved)
+  lap(edit start, "load the trie")
+
+  saved_copy = small.to_bytes()
+  lap(edit start, "save the copy in {saved_copy.size} bytes")
+  loaded_copy = Pruned<Text>.from_bytes(saved_copy)
+  lap(edit start, "load the copy")
+
+  check(loaded == counts and loaded_copy == small, "both load as they were")
+}
+
 fn main() {
   corpus = sentences()
   var start = Clock.monotonic()
@@ -55,8 +70,12 @@ fn main() {
 
   lap(edit start, "rank all {everything.followers().size} different words 100 times")
 
-  check(counts.pruned(budget).entry_count() == budget, "the budget is filled")
+  small = counts.pruned(budget)
+  check(small.entry_count() == budget, "the budget is filled")
   lap(edit start, "prune to {budget} entries")
+
+  save_and_load(counts, small)
+  start = Clock.monotonic()
 
   half = sentence_count / 2
   for sentence in corpus[..half] { counts.remove(sentence) }

@@ -11,6 +11,18 @@ stet new app tool empty >/dev/null
 cd app
 stet add "$package" local/context_counts >/dev/null
 
+release_and_run() {
+  stet check --fix >/dev/null
+  stet release >release.txt 2>&1 || { cat release.txt; exit 1; }
+
+  # The program has no claims, so any that were proved are the package's. A search that happens to
+  # succeed for these types may not for the next one, so a release mustn't depend on any.
+  if grep -E '^Proved +[0-9]+ claim' release.txt; then exit 1; fi
+
+  out/main >printed.txt
+}
+
+# This one never saves or loads, so it has no lines for Bytes and nothing to accept.
 cat >src/main.stet <<'STET'
 import local/context_counts { Counts }
 
@@ -18,13 +30,13 @@ type Screen = home | search | cart
 type Token = word(Text) | group(List<Token>)
 data Command { name: Text, flags: u8 }
 
-// Makes every call, and prints the commonest symbol's key. It's given [a, b, a].
+// Makes every other call, and prints the commonest symbol's key. It's given [a, b, a].
 fn use_all<Symbol: Key + Owned + Copy, K: Ordered + Shown>(given: [Symbol], key: fn(Symbol) -> K) {
   var counts = Counts<Symbol>.new(2), other = Counts<Symbol>.new(1)
   counts.add(given)
   other.add(given[1..])
   counts.merge(other)
-  counts.remove(given[1..])
+  for sequence, _ in other.held_sequences() { counts.remove(sequence) }
   small = counts.pruned_by(2, key)
   next = small.lookup([]) else panic("no answer")
   held = [counts.times_held(given), counts.symbol_count(), counts.entry_count(), small.entry_count()]
@@ -47,18 +59,52 @@ fn main() {
 }
 STET
 
-stet check --fix >/dev/null
-stet release >release.txt 2>&1 || { cat release.txt; exit 1; }
-
-# The program has no claims, so any that were proved are the package's. A search that happens to
-# succeed for these types may not for the next one, so a release mustn't depend on any.
-if grep -E '^Proved +[0-9]+ claim' release.txt; then exit 1; fi
-
-out/main >printed.txt
+release_and_run
 diff - printed.txt <<'TEXT'
 home [1, 3, 5, 2] [2, 2, 2] 1 2
 1 [1, 3, 5, 2] [2, 2, 2] 1 2
 ls [1, 3, 5, 2] [2, 2, 2] 1 2
 1 [1, 3, 5, 2] [2, 2, 2] 1 2
 [Follower { symbol: 'a', count: 2 }]
+TEXT
+
+cat >src/main.stet <<'STET'
+import bytes { Anywhere, Bytes }
+import local/context_counts { Counts, Pruned }
+
+type Screen = home | search | cart
+Screen is Bytes
+type Token = word(Text) | group(List<Token>)
+Token is Bytes
+data Command is Bytes { name: Text, flags: u8 }
+
+fn save_and_load<Symbol: Key + Owned + Copy + Bytes<Anywhere>>(given: [Symbol]) {
+  var counts = Counts<Symbol>.new(2)
+  counts.add(given)
+  small = counts.pruned_by(2, _ => 0)
+  loaded = Counts<Symbol>.from_bytes(counts.to_bytes())
+  loaded_copy = Pruned<Symbol>.from_bytes(small.to_bytes(), max_context: 2)
+  Console.print("{loaded == counts} {loaded_copy == small}")
+}
+
+fn main() {
+  save_and_load([Screen.home, :cart, :home])
+  save_and_load([Token.word("a"), :group([]), :word("a")])
+  save_and_load(["ls", "cd", "ls"].map(name => Command { name, flags: 0 }))
+  save_and_load([some(1), none, some(1)])
+  save_and_load("aba".char_list())
+  _ = Counts<Text>.from_bytes("junk") catch e { Console.print(e.name) }
+}
+STET
+
+stet check --fix >/dev/null
+stet accept >/dev/null
+release_and_run
+diff - printed.txt <<'TEXT'
+true true
+true true
+true true
+true true
+true true
+damaged
 TEXT
