@@ -248,6 +248,9 @@ pub fn Counts.entry_count(self) -> Int {
 // Returns bytes that `Counts.from_bytes` loads. Equal tries give identical ones.
 pub fn Counts.to_bytes<Symbol: Key + Owned + Copy + Bytes<Anywhere>>(self) -> List<u8>
     fails UnwritableSymbol {
+  claim never panics
+  claim terminates
+
   saving.trie_bytes(@max_context, @sequences)
 }
 
@@ -257,6 +260,10 @@ pub fn Counts.from_bytes<Symbol: Key + Owned + Copy + Bytes<Anywhere>>(
   saved: [u8],
   max_context: Size = Size.largest(),
 ) -> Counts<Symbol> fails LoadError {
+  claim never panics except ["deep recursion"]
+  claim terminates
+  claim if succeeds { result.max_context <= max_context }
+
   (saved_context, body) = saving.read<Symbol>(saved, max_context)
   :trie(sequences) = body else fail :wrong_kind
   var counts = Counts<Symbol>.new(saved_context)
@@ -318,6 +325,7 @@ pub type Pruned<Symbol: Key + Owned + Copy> {
   windows: Node<Symbol>,
 }
   claim prediction.endings_have_more(@windows)
+  claim @windows.stops_after(@max_context)
 
 Pruned is Equal
 
@@ -352,6 +360,9 @@ pub fn Pruned.entry_count(self) -> Int {
 // symbols but those of the entries that were kept.
 pub fn Pruned.to_bytes<Symbol: Key + Owned + Copy + Bytes<Anywhere>>(self) -> List<u8>
     fails UnwritableSymbol {
+  claim never panics except ["deep recursion"]
+  claim terminates
+
   saving.pruned_bytes(@max_context, @windows)
 }
 
@@ -360,8 +371,13 @@ pub fn Pruned.from_bytes<Symbol: Key + Owned + Copy + Bytes<Anywhere>>(
   saved: [u8],
   max_context: Size = Size.largest(),
 ) -> Pruned<Symbol> fails LoadError {
+  claim never panics except ["deep recursion"]
+  claim terminates
+  claim if succeeds { result.max_context <= max_context }
+
   (saved_context, body) = saving.read<Symbol>(saved, max_context)
   :pruned(windows) = take body else fail :wrong_kind
+  proof endings_have_more_once_checked(windows)
   Pruned { max_context: saved_context, windows }
 }
 

@@ -4,6 +4,7 @@
 
 import bytes { Anywhere, Bytes }
 import ./envelope { LoadError }
+import ./meaning { total_symbols }
 import ./trie { Node }
 
 const trie_kind: u8 = 'T'
@@ -61,6 +62,9 @@ fn write_entries<Symbol: Key + Owned + Copy + Bytes<Anywhere>>(
   node: Node<Symbol>,
   depth: Int,
 ) fails UnwritableSymbol {
+  proved require 0 <= depth <= rows.size
+  claim rows.size >= old rows.size
+
   var followers = node.children.map((symbol, _) => (encode(symbol), symbol))
   followers.sort_with((a, b) => a.0 < b.0)
   for (encoded, symbol) in take followers {
@@ -90,6 +94,13 @@ pub fn read<Symbol: Key + Owned + Copy + Bytes<Anywhere>>(
   saved: [u8],
   accepted_context: Size,
 ) -> (Size, Body<Symbol>) fails LoadError {
+  claim if succeeds {
+    result.0 <= accepted_context and match result.1 {
+      :trie(sequences) => can_be_held(sequences)
+      :pruned(windows) => is_sound_copy(windows, result.0)
+    }
+  }
+
   contents = envelope.unwrap(saved)
   if contents.size < body_start { fail :damaged }
   max_context = Size.of(contents.load_le64(1)) else fail :damaged
@@ -107,9 +118,15 @@ pub fn read<Symbol: Key + Owned + Copy + Bytes<Anywhere>>(
 fn read_sequences<Symbol: Key + Owned + Copy + Bytes<Anywhere>>(
   body: [u8],
 ) -> Map<List<Symbol>, Int>? {
+  claim if result is some(found) { can_be_held(found) }
+
   rows = try bytes.try_decode<List<SequenceRow>>(body)
   var sequences = Map<List<Symbol>, Int>(), sequence_count = 0, symbol_count = 0
   for (encoded, times) in rows {
+    invariant every _, held in sequences { held > 0 }
+    invariant sequence_count == sequences.values().sum()
+      and symbol_count == total_symbols(sequences)
+
     sequence = try bytes.try_decode<List<Symbol>>(encoded)
 
     // A sequence can be spelled in several ways, so comparing the rows wouldn't find every repeat.
@@ -126,10 +143,13 @@ fn read_windows<Symbol: Key + Owned + Copy + Bytes<Anywhere>>(
   body: [u8],
   max_context: Size,
 ) -> Node<Symbol>? {
+  claim if result is some(found) { is_sound_copy(found, max_context) }
+
   (evidence, rows) = try bytes.try_decode<(Int, List<EntryRow>)>(body)
   var at = 0
   root = try Node.of(evidence, evidence, try read_followers<Symbol>(rows, edit at, 0, max_context))
   if at < rows.size { return none }
+  proof trie.stops_with_its_children(root, max_context)
 
   // A path below one of the root's children is the ending of the whole path, so this compares each
   // context with the ending that's one symbol shorter.
@@ -147,15 +167,46 @@ fn read_followers<Symbol: Key + Owned + Copy + Bytes<Anywhere>>(
   depth: Int,
   max_context: Size,
 ) -> Map<Symbol, Node<Symbol>>? {
+  decreases rows.size - at
+  claim at >= old at
+  claim if result is some(found) {
+    every _, node in found {
+      depth <= max_context and node.stops_after(max_context - depth - 1)
+    }
+  }
+
   var followers = Map<Symbol, Node<Symbol>>()
   while rows.get(at) is some((context_size, encoded, count, evidence)) and context_size == depth {
+    invariant at >= old at
+    invariant every _, node in followers {
+      depth <= max_context and node.stops_after(max_context - depth - 1)
+    }
+
+    decreases rows.size - at
+
     if depth > max_context or (depth == max_context and evidence > 0) { return none }
     symbol = try bytes.try_decode<Symbol>(encoded)
     if followers.has(symbol) { return none }
     at += 1
+
+    // allow(deep-input): the depth is at most the context length that the caller accepts, plus one.
     children = try read_followers<Symbol>(rows, edit at, depth + 1, max_context)
-    followers[symbol] = try Node.of(count, evidence, children)
+    child = try Node.of(count, evidence, children)
+    proof trie.stops_with_its_children(child, max_context - depth - 1)
+    followers[symbol] = child
   }
 
   followers
+}
+
+// The claims above are written in terms of these definitions, which are never compiled.
+
+spec fn can_be_held<Symbol: Key + Owned + Copy>(sequences: Map<List<Symbol>, Int>) -> Bool {
+  (every _, times in sequences { times > 0 })
+    and max(sequences.values().sum(), total_symbols(sequences)) < 1 << 63
+}
+
+spec fn is_sound_copy<Symbol: Key + Owned + Copy>(root: Node<Symbol>, max_context: Int) -> Bool {
+  root.stops_after(max_context)
+    and every _, child in root.children { trie.has_no_more(child, root) }
 }

@@ -26,9 +26,21 @@ pub fn Node.of(
   continued: Int,
   take children: Map<Symbol, Node<Symbol>>,
 ) -> Node<Symbol>? {
+  claim if result is some(node) {
+    node.ended + node.continued == count
+      and node.continued == continued
+      and identical(node.children, old children)
+  }
+
   if continued < 0 or continued > count { return none }
   var left = continued
   for _, child in children {
+    invariant 0 <= left <= continued
+    invariant continued
+        - left
+        + _rest.entry_list().sum(entry => entry.value.ended + entry.value.continued)
+      == children.values().sum(each => each.ended + each.continued)
+
     if child.count() == 0 or child.count() > left { return none }
     left -= child.count()
   }
@@ -67,12 +79,20 @@ pub fn Node.count_after(self, prefix: [Symbol], symbol: Symbol) -> Int {
 
 // Whether no prefix has more paths that reach it, or that go past it, than in the other bag.
 pub fn Node.is_within(self, other: Node<Symbol>) -> Bool {
+  claim terminates
+  claim if result { has_no_more(self, other) }
+
   if @count() > other.count() or @continued > other.continued { return false }
   for symbol, child in @children {
+    invariant every key, done in @children {
+      _rest.has(key) or (other.children.get(key) is some(same) and has_no_more(done, same))
+    }
+
     twin = other.children.get(symbol) else return false
     if not child.is_within(twin) { return false }
   }
 
+  proof children_have_no_more(self, other)
   true
 }
 
@@ -186,6 +206,26 @@ spec fn Node.prefixes_before(self, end: Int) -> [Prefix<Symbol>] {
 // Whether no prefix is longer than a List can be, where `depth` is the size of this node's.
 pub spec fn Node.is_shallow(self, depth: Int) -> Bool {
   0 <= depth <= 1 << 48 and every _, child in @children { child.is_shallow(depth + 1) }
+}
+
+// Whether no prefix that's longer than `size` has a follower.
+pub spec fn Node.stops_after(self, size: Int) -> Bool {
+  opaque
+  every prefix: List<Symbol> {
+    every symbol: Symbol { prefix.size <= size or @going_on(prefix, symbol) == 0 }
+  }
+}
+
+pub spec fn has_no_more<Symbol: Key + Owned + Copy>(
+  node: Node<Symbol>,
+  other: Node<Symbol>,
+) -> Bool {
+  opaque
+  node.ended + node.continued <= other.ended + other.continued and every prefix: List<Symbol> {
+    node.going_past(prefix) <= other.going_past(prefix) and every symbol: Symbol {
+      node.going_on(prefix, symbol) <= other.going_on(prefix, symbol)
+    }
+  }
 }
 
 pub spec fn goes_past<Symbol: Key + Owned + Copy>(path: [Symbol], prefix: [Symbol]) -> Bool {

@@ -159,3 +159,21 @@ proof fn listed_after<Symbol: Key + Owned + Copy>(
     listed_after(prefixes[..prefixes.size - 1], key, first, rest)
   }
 }
+
+proof fn children_have_no_more<Symbol: Key + Owned + Copy>(
+  node: Node<Symbol>,
+  other: Node<Symbol>,
+) {
+  require node.ended + node.continued <= other.ended + other.continued
+  require node.continued <= other.continued
+  require every key, child in node.children {
+    other.children.get(key) is some(twin) and has_no_more(child, twin)
+  }
+
+  claim has_no_more(node, other)
+}
+
+pub proof fn stops_with_its_children<Symbol: Key + Owned + Copy>(node: Node<Symbol>, size: Int) {
+  require every _, child in node.children { size >= 0 and child.stops_after(size - 1) }
+  claim node.stops_after(size)
+}

@@ -128,3 +128,38 @@ proof fn endings_have_more_in_a_copy<Symbol: Key + Owned + Copy>(
   require prediction.endings_have_more(whole), trie.keeps_the_commonest(whole, kept)
   claim prediction.endings_have_more(kept)
 }
+
+// Loading only compares each context with the ending that's one shorter, which is enough.
+proof fn endings_have_more_once_checked<Symbol: Key + Owned + Copy>(root: Node<Symbol>) {
+  require every _, child in root.children { trie.has_no_more(child, root) }
+  claim prediction.endings_have_more(root)
+
+  prove every context: List<Symbol> {
+    every dropped in 0..context.size + 1 {
+      every symbol: Symbol {
+        root.going_on(context, symbol) <= root.going_on(context[dropped..], symbol)
+          and root.going_past(context) <= root.going_past(context[dropped..])
+      }
+    }
+  } by {
+    each_ending_has_more(root, context, dropped, symbol)
+  }
+}
+
+proof fn each_ending_has_more<Symbol: Key + Owned + Copy>(
+  root: Node<Symbol>,
+  context: List<Symbol>,
+  dropped: Int,
+  symbol: Symbol,
+) {
+  require every _, child in root.children { trie.has_no_more(child, root) }
+  require 0 <= dropped <= context.size <= 1 << 48
+  decreases dropped
+  claim root.going_on(context, symbol) <= root.going_on(context[dropped..], symbol)
+  claim root.going_past(context) <= root.going_past(context[dropped..])
+
+  if dropped > 0 {
+    each_ending_has_more(root, context[1..], dropped - 1, symbol)
+    prove context[1..][dropped - 1..] == context[dropped..]
+  }
+}
