@@ -250,6 +250,7 @@ pub fn Counts.to_bytes<Symbol: Key + Owned + Copy + Bytes<Anywhere>>(self) -> Li
     fails UnwritableSymbol {
   claim never panics
   claim terminates
+  claim if succeeds { envelope.is_intact(result) }
 
   saving.trie_bytes(@max_context, @sequences)
 }
@@ -262,6 +263,7 @@ pub fn Counts.from_bytes<Symbol: Key + Owned + Copy + Bytes<Anywhere>>(
 ) -> Counts<Symbol> fails LoadError {
   claim never panics except ["deep recursion"]
   claim terminates
+  claim if not envelope.is_intact(saved) { fails :damaged }
   claim if succeeds { result.max_context <= max_context }
 
   (saved_context, body) = saving.read<Symbol>(saved, max_context)
@@ -362,6 +364,7 @@ pub fn Pruned.to_bytes<Symbol: Key + Owned + Copy + Bytes<Anywhere>>(self) -> Li
     fails UnwritableSymbol {
   claim never panics except ["deep recursion"]
   claim terminates
+  claim if succeeds { envelope.is_intact(result) }
 
   saving.pruned_bytes(@max_context, @windows)
 }
@@ -373,6 +376,7 @@ pub fn Pruned.from_bytes<Symbol: Key + Owned + Copy + Bytes<Anywhere>>(
 ) -> Pruned<Symbol> fails LoadError {
   claim never panics except ["deep recursion"]
   claim terminates
+  claim if not envelope.is_intact(saved) { fails :damaged }
   claim if succeeds { result.max_context <= max_context }
 
   (saved_context, body) = saving.read<Symbol>(saved, max_context)

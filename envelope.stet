@@ -25,6 +25,8 @@ LoadError is Shown {
 }
 
 pub fn wrap(contents: [u8]) -> List<u8> {
+  claim is_current(result) and contents_of(result) == contents
+
   var saved = copy magic.bytes
   saved.put_le32(version)
   saved.put_le64(u64(contents.size))
@@ -35,6 +37,10 @@ pub fn wrap(contents: [u8]) -> List<u8> {
 
 // Returns the contents, if the bytes are intact and in this version of the format.
 pub fn unwrap(saved: [u8]) -> [u8] fails LoadError {
+  claim if not is_intact(saved) { fails :damaged }
+  claim succeeds == is_current(saved)
+  claim if succeeds { result == contents_of(saved) }
+
   end = saved.size - checksum_size
   if end < header_size or not saved.starts_with(magic) { fail :damaged }
 
@@ -46,4 +52,38 @@ pub fn unwrap(saved: [u8]) -> [u8] fails LoadError {
   if saved_version > version { fail :newer_format }
   if saved_version == 0 { fail :damaged }
   saved[header_size..end]
+}
+
+// The claims above are written in terms of these definitions, which are never compiled.
+
+pub spec fn is_intact(saved: [u8]) -> Bool {
+  20 <= saved.size <= 1 << 48
+    and saved[..4] == "CtxC".bytes
+    and saved.load_le64(8) == saved.size - 20
+    and saved.load_le32(saved.size - 4) == crc.crc32_of(0, saved[..saved.size - 4])
+}
+
+pub spec fn is_current(saved: [u8]) -> Bool { is_intact(saved) and saved.load_le32(4) == 1 }
+
+pub spec fn contents_of(saved: [u8]) -> [u8] {
+  if saved.size >= 20 { saved[16..saved.size - 4] } else { [] }
+}
+
+// Intact bytes are never the start of other intact bytes, so no cut or addition is missed.
+pub proof fn a_cut_or_addition_shows(shorter: [u8], longer: [u8]) {
+  require shorter.size < longer.size, longer[..shorter.size] == shorter
+  claim not (is_intact(shorter) and is_intact(longer))
+}
+
+pub proof fn a_changed_byte_shows(saved: [u8], at: Int, byte: u8) {
+  require is_intact(saved), 0 <= at < saved.size, byte != saved[at]
+  claim not is_intact(saved.with_item_at(at, byte))
+
+  end = saved.size - 4
+  if at < end {
+    prove saved.with_item_at(at, byte)[..end] == saved[..end].with_item_at(at, byte)
+    crc.crc32_shows_change(0, saved[..end], at, byte)
+  } else {
+    prove saved.with_item_at(at, byte)[..end] == saved[..end]
+  }
 }

@@ -39,6 +39,8 @@ pub fn trie_bytes<Symbol: Key + Owned + Copy + Bytes<Anywhere>>(
   max_context: Size,
   sequences: Map<List<Symbol>, Int>,
 ) -> List<u8> fails UnwritableSymbol {
+  claim if succeeds { envelope.is_intact(result) }
+
   var rows = List<SequenceRow>()
   for sequence, times in sequences { rows.push((encode(sequence), times)) }
 
@@ -51,6 +53,8 @@ pub fn pruned_bytes<Symbol: Key + Owned + Copy + Bytes<Anywhere>>(
   max_context: Size,
   windows: Node<Symbol>,
 ) -> List<u8> fails UnwritableSymbol {
+  claim if succeeds { envelope.is_intact(result) }
+
   var rows = List<EntryRow>()
   write_entries(edit rows, windows, 0)
   wrap(pruned_kind, max_context, bytes.encode((windows.continued, rows)))
@@ -94,6 +98,7 @@ pub fn read<Symbol: Key + Owned + Copy + Bytes<Anywhere>>(
   saved: [u8],
   accepted_context: Size,
 ) -> (Size, Body<Symbol>) fails LoadError {
+  claim if not envelope.is_intact(saved) { fails :damaged }
   claim if succeeds {
     result.0 <= accepted_context and match result.1 {
       :trie(sequences) => can_be_held(sequences)
