@@ -251,6 +251,7 @@ pub fn Counts.to_bytes<Symbol: Key + Owned + Copy + Bytes<Anywhere>>(self) -> Li
   claim never panics
   claim terminates
   claim if succeeds { envelope.is_intact(result) }
+  claim if succeeds and bytes.is_lossless<List<Symbol>>() { @is_saved_as(result) }
 
   saving.trie_bytes(@max_context, @sequences)
 }
@@ -265,11 +266,24 @@ pub fn Counts.from_bytes<Symbol: Key + Owned + Copy + Bytes<Anywhere>>(
   claim terminates
   claim if not envelope.is_intact(saved) { fails :damaged }
   claim if succeeds { result.max_context <= max_context }
+  claim every original: Counts<Symbol> {
+    if original.is_saved_as(saved) and original.max_context <= max_context {
+      succeeds and result == original
+    }
+  }
 
   (saved_context, body) = saving.read<Symbol>(saved, max_context)
   :trie(sequences) = body else fail :wrong_kind
   var counts = Counts<Symbol>.new(saved_context)
   counts.add_all(sequences)
+  prove every original: Counts<Symbol> {
+    if original.max_context == saved_context and sequences == original.sequences {
+      counts == original
+    }
+  } by {
+    equal_if_they_hold_the_same(counts, original)
+  }
+
   counts
 }
 
@@ -404,6 +418,13 @@ spec fn Counts.would_overflow(self, more_sequences: Int, more_symbols: Int) -> B
   max(@sequence_count + more_sequences, total_symbols(@sequences) + more_symbols) >= 1 << 63
 }
 
+spec fn Counts.is_saved_as<Symbol: Key + Owned + Copy + Bytes<Anywhere>>(
+  self,
+  saved: [u8],
+) -> Bool {
+  saving.spells_trie(saved, @max_context, @sequences)
+}
+
 spec fn Pruned.is_copy_of(self, counts: Counts<Symbol>) -> Bool {
   @max_context == counts.max_context and trie.keeps_the_commonest(counts.windows, @windows)
 }
@@ -441,6 +462,19 @@ pub proof fn equal_if_they_hold_the_same<Symbol: Key + Owned + Copy>(
     windows_are_shallow(b)
     trie.same_numbers_are_equal(a.windows, b.windows, 0)
   }
+}
+
+// Equal tries are saved as the same bytes, so a removed sequence leaves no trace in them.
+pub proof fn equal_tries_are_saved_alike<Symbol: Key + Owned + Copy + Bytes<Anywhere>>(
+  a: Counts<Symbol>,
+  b: Counts<Symbol>,
+  saved_a: [u8],
+  saved_b: [u8],
+) {
+  require a == b, a.is_saved_as(saved_a), b.is_saved_as(saved_b)
+  claim saved_a == saved_b
+
+  saving.spelling_is_unique(saved_a, saved_b, a.max_context, a.sequences, b.sequences)
 }
 
 // entry_count is the size of a list that has each context and symbol with a count once, and nothing

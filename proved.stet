@@ -1,6 +1,7 @@
 // This file is only here for its proofs, and the package's users can't import it.
 
 import ./context_counts { Counts, Pruned }
+import ./envelope
 
 // Adds a sequence to just one of two equal tries, adds more to both, and then removes it again.
 // That removal is never refused, and leaves the two equal.
@@ -21,7 +22,33 @@ pub fn removal_undoes_an_earlier_add(
   counts == twin
 }
 
-pub fn loading_undoes_saving(counts: Counts<Text>, small: Pruned<Text>) -> Bool {
-  Counts<Text>.from_bytes(counts.to_bytes()) == counts
-    and Pruned<Text>.from_bytes(small.to_bytes()) == small
+// A trie that was saved is never refused, and loads as an equal one.
+pub fn loading_undoes_saving(counts: Counts<Text>) -> Bool {
+  claim if succeeds { result }
+
+  saved = counts.to_bytes()
+  loaded = Counts<Text>.from_bytes(saved) catch _ { return false }
+  loaded == counts
+}
+
+pub fn equal_tries_give_identical_bytes(counts: Counts<Text>, twin: Counts<Text>) -> Bool {
+  require counts == twin
+  claim if succeeds { result }
+
+  (saved, saved_twin) = (counts.to_bytes(), twin.to_bytes())
+  proof context_counts.equal_tries_are_saved_alike(counts, twin, saved, saved_twin)
+  saved == saved_twin
+}
+
+// This also has a copy's saving and loading proved not to panic, which can only be done for a known
+// symbol type, since a type may bring its own reader.
+pub fn a_copy_with_a_changed_byte_is_damaged(small: Pruned<Text>, at: Size, byte: u8) -> Bool {
+  claim if succeeds { result }
+
+  var saved = small.to_bytes()
+  if at >= saved.size or saved[at] == byte { return true }
+  proof envelope.a_changed_byte_shows(saved, at, byte)
+  saved[at] = byte
+  _ = Pruned<Text>.from_bytes(saved) catch e { return e == :damaged }
+  false
 }

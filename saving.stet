@@ -2,6 +2,8 @@
 //
 // A trie is saved as just its sequences, so no bytes can give it counts that disagree with them.
 
+part proofs/reloading
+
 import bytes { Anywhere, Bytes }
 import ./envelope { LoadError }
 import ./meaning { total_symbols }
@@ -40,13 +42,34 @@ pub fn trie_bytes<Symbol: Key + Owned + Copy + Bytes<Anywhere>>(
   sequences: Map<List<Symbol>, Int>,
 ) -> List<u8> fails UnwritableSymbol {
   claim if succeeds { envelope.is_intact(result) }
+  claim if succeeds and bytes.is_lossless<List<Symbol>>() {
+    spells_trie(result, max_context, sequences)
+  }
+
+  wrap(trie_kind, max_context, bytes.encode(sequence_rows(sequences)))
+}
+
+fn sequence_rows<Symbol: Key + Owned + Copy + Bytes<Anywhere>>(
+  sequences: Map<List<Symbol>, Int>,
+) -> List<SequenceRow> fails UnwritableSymbol {
+  claim if succeeds and bytes.is_lossless<List<Symbol>>() { are_rows_of(result, sequences) }
 
   var rows = List<SequenceRow>()
-  for sequence, times in sequences { rows.push((encode(sequence), times)) }
+  for sequence, times in sequences {
+    invariant if bytes.is_lossless<List<Symbol>>() {
+      rows.size + _rest.size() == sequences.size
+        and (every at in 0..rows.size {
+          is_row_of(rows[at], sequences.entry_list()[at].key, sequences.entry_list()[at].value)
+        })
+        and rows.all_distinct(row => row.0)
+    }
+
+    rows.push((encode(sequence), times))
+  }
 
   // A Map's order depends on past changes. Symbols may have no order, but their bytes do.
   rows.sort()
-  wrap(trie_kind, max_context, bytes.encode(rows))
+  rows
 }
 
 pub fn pruned_bytes<Symbol: Key + Owned + Copy + Bytes<Anywhere>>(
@@ -79,6 +102,8 @@ fn write_entries<Symbol: Key + Owned + Copy + Bytes<Anywhere>>(
 }
 
 fn wrap(kind: u8, max_context: Size, body: [u8]) -> List<u8> {
+  claim has_parts(result, kind, max_context) and body_of(result) == body
+
   var contents: List<u8> = [kind]
   contents.put_le64(u64(max_context))
   contents.extend(body)
@@ -87,6 +112,12 @@ fn wrap(kind: u8, max_context: Size, body: [u8]) -> List<u8> {
 
 // It's better to refuse now than to give out bytes that turn out not to load.
 fn encode<T: Key + Owned + Bytes<Anywhere>>(value: T) -> List<u8> fails UnwritableSymbol {
+  claim if succeeds and bytes.is_lossless<T>() {
+    bytes.spells(result, value) and every other: T {
+      if bytes.spells(result, other) { other == value }
+    }
+  }
+
   var encoded = List<u8>()
   bytes.encode_deep_to(value, edit encoded) catch TooDeep(_) { fail UnwritableSymbol {} }
   if bytes.try_decode<T>(encoded) is some(decoded) and decoded == value { return encoded }
@@ -106,6 +137,14 @@ pub fn read<Symbol: Key + Owned + Copy + Bytes<Anywhere>>(
     }
   }
 
+  claim every size in 0..accepted_context + 1 {
+    every held: Map<List<Symbol>, Int> {
+      if spells_trie(saved, size, held) and can_be_held(held) {
+        succeeds and result.0 == size and result.1 is :trie(found) and found == held
+      }
+    }
+  }
+
   contents = envelope.unwrap(saved)
   if contents.size < body_start { fail :damaged }
   max_context = Size.of(contents.load_le64(1)) else fail :damaged
@@ -113,44 +152,73 @@ pub fn read<Symbol: Key + Owned + Copy + Bytes<Anywhere>>(
 
   body = contents[body_start..]
   match contents[0] {
-    saving.trie_kind => (max_context, :trie(read_sequences<Symbol>(body) else fail :damaged))
-    saving.pruned_kind =>
-      (max_context, :pruned(read_windows<Symbol>(body, max_context) else fail :damaged))
+    saving.trie_kind => {
+      rows = bytes.try_decode<List<SequenceRow>>(body) else fail :damaged
+      (max_context, :trie(read_sequences<Symbol>(rows) else fail :damaged))
+    }
+    saving.pruned_kind => {
+      (evidence, rows) = bytes.try_decode<(Int, List<EntryRow>)>(body) else fail :damaged
+      (max_context, :pruned(read_windows<Symbol>(evidence, rows, max_context) else fail :damaged))
+    }
     else => fail :damaged
   }
 }
 
 fn read_sequences<Symbol: Key + Owned + Copy + Bytes<Anywhere>>(
-  body: [u8],
+  rows: [SequenceRow],
 ) -> Map<List<Symbol>, Int>? {
   claim if result is some(found) { can_be_held(found) }
+  claim every held: Map<List<Symbol>, Int> {
+    if are_rows_of(rows, held) and can_be_held(held) { result is some(found) and found == held }
+  }
 
-  rows = try bytes.try_decode<List<SequenceRow>>(body)
-  var sequences = Map<List<Symbol>, Int>(), sequence_count = 0, symbol_count = 0
-  for (encoded, times) in rows {
-    invariant every _, held in sequences { held > 0 }
-    invariant sequence_count == sequences.values().sum()
-      and symbol_count == total_symbols(sequences)
+  var sequences = Map<List<Symbol>, Int>()
+  for at, (encoded, times) in rows {
+    invariant every _, repeats in sequences { repeats > 0 }
+    invariant every held: Map<List<Symbol>, Int> {
+      if are_rows_of(rows, held) { has_first_rows(sequences, held, rows, at) }
+    }
 
+    proof next_row_is_new(sequences, rows, at)
+    spec earlier = sequences
     sequence = try bytes.try_decode<List<Symbol>>(encoded)
 
     // A sequence can be spelled in several ways, so comparing the rows wouldn't find every repeat.
     if times < 1 or sequences.has(sequence) { return none }
-    sequence_count = try sequence_count.checked_add(times)
-    symbol_count = try symbol_count.checked_add(try times.checked_mul(sequence.size))
     sequences[sequence] = times
+    proof one_more_row(earlier, sequences, rows, at, sequence)
   }
 
-  sequences
+  proof all_rows_give_it_all(sequences, rows)
+  if totals_fit(sequences) { sequences } else { none }
+}
+
+fn totals_fit<Symbol: Key + Owned + Copy>(sequences: Map<List<Symbol>, Int>) -> Bool {
+  proved require every _, times in sequences { times > 0 }
+  claim result == can_be_held(sequences)
+
+  var sequence_count = 0, symbol_count = 0
+  for sequence, times in sequences {
+    invariant sequence_count >= 0 and symbol_count >= 0
+    invariant sequence_count + _rest.entry_list().sum(entry => entry.value)
+      == sequences.values().sum()
+    invariant symbol_count + _rest.entry_list().sum(entry => entry.value * entry.key.size)
+      == total_symbols(sequences)
+
+    sequence_count = sequence_count.checked_add(times) else return false
+    symbol_count = times.checked_mul(sequence.size)?.checked_add(symbol_count) else return false
+  }
+
+  true
 }
 
 fn read_windows<Symbol: Key + Owned + Copy + Bytes<Anywhere>>(
-  body: [u8],
+  evidence: Int,
+  rows: [EntryRow],
   max_context: Size,
 ) -> Node<Symbol>? {
   claim if result is some(found) { is_sound_copy(found, max_context) }
 
-  (evidence, rows) = try bytes.try_decode<(Int, List<EntryRow>)>(body)
   var at = 0
   root = try Node.of(evidence, evidence, try read_followers<Symbol>(rows, edit at, 0, max_context))
   if at < rows.size { return none }
