@@ -80,18 +80,5 @@ pub proof fn a_changed_byte_shows(saved: [u8], at: Int, byte: u8) {
   claim not is_intact(saved.with_item_at(at, byte))
 
   end = saved.size - 4
-  if at < end {
-    prove saved.with_item_at(at, byte)[..end] == saved[..end].with_item_at(at, byte)
-    crc.crc32_shows_change(0, saved[..end], at, byte)
-  } else {
-    prove saved.with_item_at(at, byte)[..end] == saved[..end]
-  }
-}
-
-pub proof fn wrapping_is_unique(saved: [u8], other: [u8]) {
-  require is_current(saved), is_current(other), contents_of(saved) == contents_of(other)
-  claim saved == other
-
-  prove saved[..16] == other[..16]
-  prove saved[..saved.size - 4] == other[..other.size - 4]
+  if at < end { crc.crc32_shows_change(0, saved[..end], at, byte) }
 }

@@ -141,10 +141,6 @@ pub proof fn spelling_is_unique<Symbol: Key + Owned + Copy + Bytes<Anywhere>>(
   } by {
     rows_are_unique(rows, other_rows, held, other_held)
   }
-
-  prove body_of(saved) == body_of(other_saved)
-
-  same_parts_make_the_same_bytes(saved, other_saved, 'T', max_context)
 }
 
 proof fn rows_are_unique<Symbol: Key + Owned + Copy + Bytes<Anywhere>>(
@@ -160,12 +156,4 @@ proof fn rows_are_unique<Symbol: Key + Owned + Copy + Bytes<Anywhere>>(
   prove every row in other_rows { rows.has(row) }
 
   same_members_sorted(rows, other_rows, (a, b) => a < b)
-}
-
-proof fn same_parts_make_the_same_bytes(saved: [u8], other: [u8], kind: u8, max_context: Int) {
-  require has_parts(saved, kind, max_context), has_parts(other, kind, max_context)
-  require body_of(saved) == body_of(other)
-  claim saved == other
-
-  envelope.wrapping_is_unique(saved, other)
 }

@@ -160,6 +160,5 @@ proof fn each_ending_has_more<Symbol: Key + Owned + Copy>(
 
   if dropped > 0 {
     each_ending_has_more(root, context[1..], dropped - 1, symbol)
-    prove context[1..][dropped - 1..] == context[dropped..]
   }
 }
