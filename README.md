@@ -37,6 +37,7 @@ A symbol can be anything that can be a Map's key and can be copied, such as a Te
 | `count(context, symbol)` | Returns one count, with no falling back. |
 | `merge(other)` | Adds all of the other trie's sequences, at this trie's `max_context`. |
 | `pruned(max_entries)` | Returns a read-only `Pruned` copy of the entries with the highest counts. An entry is one symbol's count after one context. |
+| `to_bytes()`, `from_bytes(saved, max_context)` | Save and load it, as described below. |
 | `held_sequences()` | Returns a Map of each different sequence that's held, with how often. Its order means nothing. |
 | `times_held(sequence)`, `sequence_count`, `symbol_count()`, `entry_count()` | Say how much is held. |
 
@@ -56,18 +57,69 @@ A Prediction borrows its trie, so keep the result of `followers` or `best` if yo
 
 `best` and `pruned` settle ties by the symbols' order, so a removed sequence leaves no trace in them. A variant has no order, so give a key in its place, as in `best_by(3, screen => screen.name)` or `pruned_by(1000, screen => screen.name)`. Give each symbol a different key, or a removed sequence can affect which of two tied symbols you get.
 
-A `Pruned` has `lookup`, `count` and `entry_count`. Its evidence still includes the followers that were dropped, and a lookup falls back from a context that has none left.
+A `Pruned` has `lookup`, `count`, `entry_count`, `to_bytes` and `from_bytes`. Its evidence still includes the followers that were dropped, and a lookup falls back from a context that has none left.
+
+## Saving and loading
+Text and integers can be saved as they are. Give a record or a variant of your own a line for `Bytes`, and run `stet accept` before you release. A program that never saves or loads needs neither.
+
+```stet
+import bytes { Bytes }
+import io
+import local/context_counts { Counts }
+
+type Screen = home | search | cart
+Screen is Bytes
+
+fn main() {
+  var counts = Counts<Screen>.new(2)
+  counts.add([:home, :search, :cart])
+  io.save("screens.bin", counts.to_bytes())
+
+  // This refuses a context length above 8, which could be costly to count.
+  var loaded = Counts<Screen>.from_bytes(io.read("screens.bin"), max_context: 8)
+
+  // Forget every visit that reached the cart.
+  for sequence, times in loaded.held_sequences() {
+    if sequence.has(:cart) {
+      for _ in 0..times { loaded.remove(sequence) }
+    }
+  }
+
+  io.save("screens.bin", loaded.to_bytes())
+}
+```
+
+What you load equals what you saved, and has its context length. `max_context` is only the greatest that you accept. If you leave it out there's no limit, so give one for bytes that you don't trust: a few megabytes could otherwise use up your memory or your stack.
+
+| `LoadError` | What it means |
+|-|-|
+| `:damaged` | The bytes aren't ours, were cut, added to or changed, break a rule of a trie or a copy, or have symbols that can't be read as your type. |
+| `:wrong_kind` | A sound trie was loaded as a pruned copy, or the reverse. |
+| `:newer_format` | They're intact, but in a later version of the format. |
+| `:context_too_long` | Their context length is greater than `max_context`. This is found before their kind or any symbol is read. |
+
+Equal tries give identical bytes, and so do equal copies. A trie's bytes hold all its sequences, unencrypted. A copy's hold only the entries that it kept, with their evidence. Loading can't tell whether counts that keep the rules were made up. [FORMAT.md](FORMAT.md) describes the bytes.
+
+`to_bytes` fails with `UnwritableSymbol` if a symbol wouldn't load as itself. That only happens if your type's line loses something, as `skip` does, or a symbol nests deeper than Stet's limit of about 256 levels.
 
 ## Size and speed
 A `Counts` keeps one copy of each different sequence, since nothing less can tell for sure whether it was added. A `Pruned` doesn't.
 
-Each symbol that's added or removed touches up to `max_context + 1` entries. A lookup touches up to `max_context` for each ending that it tries, and tries about log2(`max_context`) of them if it has to fall back. With a `max_context` of 3, a million words made 2.5 million entries. Adding them took 0.8 s, a million lookups 0.4 s, and pruning to 100,000 entries 0.25 s. Those times are from test/large.stet, which peaks at about 530 MB.
+Each symbol that's added or removed touches up to `max_context + 1` entries. A lookup touches up to `max_context` for each ending that it tries, and tries about log2(`max_context`) of them if it has to fall back. With a `max_context` of 3, a million words made 2.5 million entries. Adding them took 0.97 s, a million lookups 0.49 s, and pruning to 100,000 entries 0.31 s.
+
+| | Bytes | Saving | Loading |
+|-|-:|-:|-:|
+| Those million words, in 50,000 sequences | 5,249,050 | 0.10 s | 0.96 s |
+| Their copy of 100,000 entries | 1,086,127 | 0.03 s | 0.02 s |
+
+Loading a trie counts each different sequence once, however often it's held. All these times are from test/large.stet, which holds two such tries at once, and peaks at about 930 MB.
 
 ## What's proved
 **Counting**
 - A count is the number of places, inside the sequences that are held, where the symbol comes right after the context. So no context runs across two sequences.
 - A longer context never has a higher count for a symbol than any of its endings does, in a trie or in a pruned copy.
 - `sequence_count` and `symbol_count` are the totals for the sequences that are held. `entry_count` counts each context and symbol that has a count, once.
+- `held_sequences` has just the sequences that are held, each with how often.
 
 **Changing**
 - `add`, `remove` and `merge` change which sequences are held in just the way that's described above.
@@ -83,14 +135,20 @@ Each symbol that's added or removed touches up to `max_context + 1` entries. A l
 - Every count that it keeps is the true one. None is kept while a higher one is dropped, or an equal one with a shorter context, or an equal one of the same length whose symbol or key is smaller where the two first differ.
 - Its `lookup` uses the longest ending that had enough evidence in the trie and still has a follower, and gives that evidence and the counts that were kept.
 
+**Saving and loading**
+- A trie's saved bytes load as an equal trie, if you accept its context length. Equal tries give identical bytes. For a pruned copy, both of those are only tested.
+- The bytes of a trie or a copy are refused as damaged if they're cut short, have more after their end, or have any one byte changed.
+- Whatever loads has a context length that you accept. A loaded trie has all that's proved above. In a loaded copy, no entry's context is too long, no count is higher than its ending's, and a context's evidence is at least its followers' counts together. Its `lookup` uses the longest ending that has a follower and enough evidence.
+
 **Not panicking.** No call in the tables above panics, and nor does one on a `Pruned`, except in these ways:
 - It runs out of memory.
-- It runs out of stack. Calls recurse as deep as the longest context that's held, and so does `==`. A depth of 10,000 is tested. By hand, adding, looking up, pruning and removing worked at 60,000, `pruned` panicked at 150,000, and `add` at a million.
+- It runs out of stack. Calls recurse as deep as the longest context that's held, and so does `==`. A depth of 10,000 is tested. By hand, adding, looking up, pruning, saving, loading and removing worked at 60,000. `pruned` panicked at 150,000, and `add` and loading a forged copy at a million.
 - `entry_count` meets 2^63 entries, which no memory could hold. That's checked at run time.
-- Your key function panics.
+- Your key function panics, or code of yours that runs when a symbol is written or read.
 
 ### Where the proofs stop
 - Each proof is checked for Int or Text symbols, and most for both. Those of `best_by` and `pruned_by` are checked for Int symbols with Int keys, from a key function that has no effects.
+- What's under Pruning is about a copy that `pruned` or `pruned_by` made.
 - The order of ties relies on `<` being a real order on your symbols or keys, which it isn't if a key is NaN.
 - They say nothing about a call that panics in one of the four ways above.
 - They assume that Stet's standard library keeps its own claims.
@@ -98,7 +156,10 @@ Each symbol that's added or removed touches up to `max_context + 1` entries. A l
 
 ### What's only tested
 - Variants as symbols, against a plain model.
-- That a program which imports the package can be released, with five kinds of symbol, in test/release.sh.
+- That a program which imports the package can be released, with five kinds of symbol, whether or not it saves them, in test/release.sh.
 - That two copies from `pruned` are `==` if their tries are, and that later changes to a trie don't reach a copy.
+- That a saved copy loads as an equal one, that equal copies give identical bytes, and that dropped symbols leave no trace in them.
+- That saving succeeds unless a symbol is unwritable, and that the bytes are as FORMAT.md says.
+- Which refusal intact or forged bytes get.
 - The failures' messages, and running at full size: a million words in test/large.stet, and a deep context in test/deep.stet.
-- That falling back is quick, in test/lookup_time.stet. No test checks any other speed, or the memory.
+- That falling back is quick, in test/lookup_time.stet, and that loading many repeats or refusing a long context is, in test/load_time.stet. No test checks any other speed, or the memory.

@@ -15,8 +15,8 @@ const pruned_kind: u8 = 'P'
 // The contents start with the kind, and the context length in 8 bytes.
 const body_start = 9
 
-// A sequence's bytes, and how many times it's held. A record would need a line for Bytes, and
-// every importer would then have to accept it as a saved type.
+// A sequence's bytes, and how many times it's held. Rows are tuples, so that no field's name
+// becomes part of the format.
 type SequenceRow = (List<u8>, Int)
 
 // An entry's context size, its symbol's bytes and its count, and then the evidence of the longer
@@ -233,7 +233,8 @@ fn read_windows<Symbol: Key + Owned + Copy + Bytes<Anywhere>>(
   root
 }
 
-// Reads one context's entries, with those of every longer context that starts with it.
+// Reads one context's entries, with those of every longer context that starts with it. It stops at
+// a row that isn't one of them, so a row that belongs nowhere is left over at the end.
 fn read_followers<Symbol: Key + Owned + Copy + Bytes<Anywhere>>(
   rows: [EntryRow],
   edit at: Int,
