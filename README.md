@@ -152,7 +152,7 @@ Loading a trie counts each different sequence once, however often it's held. All
 - The order of ties relies on `<` being a real order on your symbols or keys, which it isn't if a key is NaN.
 - They say nothing about a call that panics in one of the four ways above.
 - They assume that Stet's standard library keeps its own claims.
-- Your release doesn't prove them again for your symbol type, unless a claim of your own relies on them. Then that search can fail. It does if the key that you give `pruned_by` interpolates, as `s => "{s}"` does, so put such a key in a named function. slow/importer_claims.sh tries six kinds of symbol.
+- Your release doesn't prove them again for your symbol type, unless a claim of your own relies on them. Then that search can fail. It does if the key that you give `pruned_by` interpolates, as `s => "{s}"` does, so put such a key in a named function. slow/importer_claims.sh tries six kinds of symbol, and a program that loads.
 
 ### What's only tested
 - Variants as symbols, against a plain model.

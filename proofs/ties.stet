@@ -273,7 +273,6 @@ proof fn first_ties_are_kept<Symbol: Key + Owned + Copy>(
 
   claim has_first_ties(whole, kept, tier, depth, before)
 
-  ties_follow_their_child(whole, kept, tier, depth)
   prove every prefix: List<Symbol> {
     every symbol: Symbol {
       every other: List<Symbol> {
@@ -288,13 +287,43 @@ proof fn first_ties_are_kept<Symbol: Key + Owned + Copy>(
       }
     }
   } by {
-    key = prefix.first() else symbol
-    earlier = other.first() else follower
-    if key != earlier {
-      // The later child got a tie, so the earlier one got all of its own.
-      prove whole.gave_all(kept.children, earlier, tier, depth)
-    } else if whole.children.get(key) is some(child) and kept.children.get(key) is some(copied) {
-      prove has_first_ties(child, copied, tier, depth + 1, before)
-    }
+    // Proved in place, this takes a search that's too long for some symbol types.
+    an_earlier_tie_is_kept(whole, kept, tier, depth, before, prefix, symbol, other, follower)
+  }
+}
+
+proof fn an_earlier_tie_is_kept<Symbol: Key + Owned + Copy>(
+  whole: Node<Symbol>,
+  kept: Node<Symbol>,
+  tier: Tier,
+  depth: Int,
+  before: fn(Symbol, Symbol) -> Bool,
+  prefix: List<Symbol>,
+  symbol: Symbol,
+  other: List<Symbol>,
+  follower: Symbol,
+) {
+  require is_an_order(before), whole.took_turns(kept.children, tier, depth, before)
+  require every key, copied in kept.children {
+    whole.children.get(key) is some(child)
+      and has_first_ties(child, copied, tier, depth + 1, before)
+  }
+
+  require prefix.size <= 1 << 48
+  require whole.is_tie(prefix, symbol, tier, depth), whole.is_tie(other, follower, tier, depth)
+  require kept.going_on(prefix, symbol) > 0, comes_first(other, follower, prefix, symbol, before)
+  claim kept.going_on(other, follower) > 0
+
+  key = prefix.first() else symbol
+  earlier = other.first() else follower
+  if key != earlier {
+    ties_follow_their_child(whole, kept, tier, depth)
+
+    // The later child got a tie, so the earlier one got all of its own.
+    prove whole.gave_all(kept.children, earlier, tier, depth)
+  } else if whole.children.get(key) is some(child) and kept.children.get(key) is some(copied) {
+    // That child settled the two itself.
+    prove has_first_ties(child, copied, tier, depth + 1, before)
+    prove copied.going_on(other[1..], follower) > 0
   }
 }

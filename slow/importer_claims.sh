@@ -9,12 +9,20 @@ scratch=$(mktemp -d)
 trap 'rm -rf "$scratch"' EXIT
 status=0
 
+# Proves the program on standard input. The argument is a name for the case.
+prove() {
+  stet new "$scratch/$1" tool empty >/dev/null </dev/null
+  cd "$scratch/$1"
+  cat >src/main.stet
+  stet add "$package" local/context_counts >/dev/null 2>&1
+  stet check --fix >/dev/null 2>&1
+  stet prove >proved.txt 2>&1 || status=1
+  echo "$1: $(tail -n 1 proved.txt)"
+}
+
 # The arguments are a name for the case, the Symbol type, a key for a symbol `s`, and a symbol.
 try() {
-  stet new "$scratch/$1" tool empty >/dev/null
-  cd "$scratch/$1"
-  stet add "$package" local/context_counts >/dev/null 2>&1
-  cat >src/main.stet <<STET
+  prove "$1" <<STET
 import local/context_counts { Counts }
 
 type Symbol = $2
@@ -43,9 +51,6 @@ fn main() {
   Console.print("{suggestions(counts)} {kept(counts)} {counts.lookup([]) is none}")
 }
 STET
-  stet check --fix >/dev/null 2>&1
-  stet prove >proved.txt 2>&1 || status=1
-  echo "$1: $(tail -n 1 proved.txt)"
 }
 
 try named 'home | search | cart' 's.name' ':home'
@@ -54,4 +59,33 @@ try recursive 'word(Text) | group(List<Symbol>)' 'label(s)' ':word("a")'
 try byte 'u8' 's' '1'
 try optional 'Int?' 's else 0' 'none'
 try pair '(Char, Bool)' 's' "('a', true)"
+
+prove loaded <<'STET'
+import bytes { Bytes }
+import local/context_counts { Counts, Pruned }
+
+type Symbol = home | search | cart
+Symbol is Bytes
+
+fn load(saved: [u8]) -> Counts<Symbol> {
+  claim if succeeds { result.max_context <= 8 }
+
+  Counts<Symbol>.from_bytes(saved, 8)
+}
+
+fn top(saved: [u8]) -> Int {
+  claim if succeeds { result <= 3 }
+
+  small = Pruned<Symbol>.from_bytes(saved, 8)
+  next = small.lookup([]) else return 0
+  next.best_by(3, s => Int(s is :home)).size
+}
+
+fn main() {
+  var c = Counts<Symbol>.new(2)
+  c.add([:home])
+  Console.print("{load(c.to_bytes()) == c} {top(c.pruned_by(3, s => Int(s is :home)).to_bytes())}")
+}
+STET
+
 exit $status
