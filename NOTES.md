@@ -1,8 +1,7 @@
 # Notes
 
 ## Open questions about the spec
-- **What should saving do with a symbol that wouldn't load as itself,** since its type skips a field or it nests too deeply? Taken as failing with `UnwritableSymbol`, because rule 11 would be broken otherwise.
-- **Which refusal wins if several apply?** Taken as the first of these: a wrong size or checksum, a newer format, a context that's too long, unsound contents, and the wrong kind. So a forged trie that's loaded as a pruned copy is damaged.
+- **What should a minimum that's lower than an earlier one keep?** With minimums 3, 1, the ticket would keep "commit" twice after "test", and drop "commit" twice after the empty context, which breaks rule 4. It would also keep "test" once after "edit", and drop "edit" itself, which today's format can't save (rule 11). Taken as dropping just such entries too, so "test" after "test" would still stay with a count of 1. Minimums that never fall aren't affected. The other choices are to refuse such a list, or to keep entries that are below their minimum.
 
 ## Rules that must always hold
 1. A count is the number of times that the symbol came right after the context inside one of the sequences that I added and haven't removed. No context runs across two sequences.
@@ -11,7 +10,7 @@
 4. A longer context never has a higher count for a symbol, or more evidence, than its shorter ending does, even in a pruned copy.
 5. A lookup answers from the longest ending of my history that has enough evidence, with that ending's followers and their counts. Evidence is the number of times that anything followed a context. I give the minimum with each lookup, and it's 1 by default.
 6. Merging gives what I'd have got by adding the other trie's sequences myself. Its context length may differ, and mine stays as it is.
-7. A pruned copy fits its budget, and every count in it is a true one. It drops no more than it has to, and drops the rarest first. The budget is in entries, where an entry is one symbol's count after one context.
+7. Every count in a pruned copy is a true one. A copy that's pruned to a budget fits it, drops no more than it has to, and drops the rarest first. The budget is in entries, where an entry is one symbol's count after one context.
 8. The best followers are the commonest ones, in order, with their true counts.
 9. No call panics, unless it runs out of memory or stack. The context length has no limit.
 10. If my program has no claims about this package, its release doesn't depend on this package's proofs, whatever my symbols are. If it never saves or loads, its symbols needn't be writable.
@@ -20,11 +19,17 @@
 13. Any bytes are either refused or give a trie or copy that keeps every rule. Bytes that aren't ours, are cut short, have more after their end or have one byte changed are refused as damaged.
 14. Bytes with a greater context length than I accept are refused before anything is counted.
 15. A trie's listing has each different sequence that it holds, with how often. Its order means nothing.
+16. A copy that's pruned to minimums has no entry below the minimum for its context's length. It has every other entry, unless that would break rule 4 or 11: the entry for "a b c" also goes if that for "b c" or "a b" does.
+17. That copy depends only on the minimums, the context length and the sequences that are held now, and needs no order or key. Making it leaves the trie as it was.
+18. Saving fails with `UnwritableSymbol` if a symbol wouldn't load as itself.
+19. If several refusals apply to some bytes, I get the first of these: a wrong size or checksum, a newer format, a context that's too long, unsound contents, and the wrong kind. So a forged trie that's loaded as a pruned copy is damaged.
 
 ## Other rules
 - An empty sequence can be added and removed like any other, and adds no counts.
 - Nothing marks the start or the end of a sequence, so a context at the very end gains no evidence. A caller who wants to predict those adds symbols of their own for them.
 - A minimum evidence below 1 acts as 1, since a context that nothing followed is never used.
-- Among entries with the same count, pruning keeps the shorter context first, and then the smaller symbols, compared from the oldest.
+- Among entries with the same count, pruning to a budget keeps the shorter context first, and then the smaller symbols, compared from the oldest.
+- The last minimum count also serves for all longer contexts, and those for lengths above the context length are ignored. One below 1 acts as 1, and an empty list keeps everything.
+- Pruning to minimums costs no more than about what pruning to a budget of the same size does.
 - Loading a trie costs about what adding each different sequence once does, however often it's held.
 - A pruned copy keeps the evidence of a context whose followers were all dropped. No lookup shows it, but it's saved, and `==` compares it.
