@@ -334,7 +334,15 @@ fn Counts.pruned_with(
   Pruned { max_context: @max_context, windows }
 }
 
-// A read-only copy of a trie's commonest entries. It doesn't hold the sequences, and later changes
+// Returns a read-only copy of the entries that reach the minimum count for their context's length.
+// The first minimum is for the empty context, and the last also serves for all longer ones. An
+// empty list keeps everything. The entry for "a b c" is also dropped if that for "a b" or "b c" is,
+// which only matters where a minimum is lower than an earlier one.
+pub fn Counts.pruned_to_minimums(self, minimums: [Int]) -> Pruned<Symbol> {
+  Pruned { max_context: @max_context, windows: @windows.pruned_to_minimums(minimums) }
+}
+
+// A read-only copy of some of a trie's entries. It doesn't hold the sequences, and later changes
 // to the trie don't reach it.
 pub type Pruned<Symbol: Key + Owned + Copy> {
   pub readonly max_context: Size,

@@ -71,6 +71,29 @@ pub fn Model.ranked_entries(self) -> List<Entry> {
     )
 }
 
+// The entries that reach the minimum for their context's length.
+pub fn Model.entries_reaching(self, minimums: [Int]) -> List<Entry> {
+  @ranked_entries().filter(
+    entry => minimums.is_empty()
+      or entry.count >= minimums[min(entry.context.size, minimums.size - 1)]
+  )
+}
+
+// Those of them that a copy can have. It needs each entry's ending, and the entry that spells its
+// context.
+pub fn Model.entries_kept(self, minimums: [Int]) -> List<Entry> {
+  var kept = List<Entry>(), spelled: List<List<Screen>> = [[]]
+  for entry in @entries_reaching(minimums).sorted_by(entry => entry.context.size) {
+    symbols = entry.context + [entry.symbol]
+    if spelled.has(entry.context) and spelled.has(copy symbols[1..]) {
+      kept.push(entry)
+      spelled.push(symbols)
+    }
+  }
+
+  kept
+}
+
 // Every list of up to max_size screens, shortest first.
 pub fn all_contexts(max_size: Int) -> List<List<Screen>> {
   var contexts: List<List<Screen>> = [[]], at = 0
