@@ -24,6 +24,7 @@ fn main() {
   small = counts.pruned(depth)
   check(small.entry_count() == depth, "the budget is filled")
   check(small.lookup(sequence)?.context_size == depth - 1, "only the deepest entry is dropped")
+  check(counts.pruned_to_minimums([3, 2]) == small, "a minimum of 2 drops the same one")
 
   check(Counts<Int>.from_bytes(counts.to_bytes()) == counts, "the trie loads")
   check(Pruned<Int>.from_bytes(small.to_bytes()) == small, "the copy loads")

@@ -47,6 +47,14 @@ fn save_and_load(counts: Counts<Text>, small: Pruned<Text>) {
   check(loaded == counts and loaded_copy == small, "both load as they were")
 }
 
+fn prune_to_minimums(counts: Counts<Text>, minimums: [Int]) {
+  var start = Clock.monotonic()
+  size = counts.pruned_to_minimums(minimums).entry_count()
+  lap(edit start, "prune to minimums {minimums}, keeping {size} entries")
+  check(counts.pruned(size).entry_count() == size, "the budget is filled")
+  lap(edit start, "prune to a budget of as many")
+}
+
 fn main() {
   corpus = sentences()
   var start = Clock.monotonic()
@@ -73,6 +81,12 @@ fn main() {
   small = counts.pruned(budget)
   check(small.entry_count() == budget, "the budget is filled")
   lap(edit start, "prune to {budget} entries")
+
+  every_word = counts.pruned_to_minimums([1, 5]).lookup([])?.followers()
+  check(every_word == everything.followers(), "a first minimum of 1 keeps every word")
+  prune_to_minimums(counts, [1, 5])
+  prune_to_minimums(counts, [2, 1])
+  prune_to_minimums(counts, [])
 
   save_and_load(counts, small)
   start = Clock.monotonic()

@@ -43,7 +43,8 @@ fn use_all<Symbol: Key + Owned + Copy, K: Ordered + Shown>(given: [Symbol], key:
   seen = [counts.count([], given[0]), small.count([], given[0]), next.count(given[0])]
   evidence = counts.lookup(given)?.evidence() else 0
   first = key(next.best_by(1, key)[0].symbol)
-  Console.print("{first} {held} {seen} {evidence} {next.followers().size}")
+  common = counts.pruned_to_minimums([1, 2]).entry_count()
+  Console.print("{first} {held} {seen} {evidence} {next.followers().size} {common}")
 }
 
 fn main() {
@@ -61,10 +62,10 @@ STET
 
 release_and_run
 diff - printed.txt <<'TEXT'
-home [1, 3, 5, 2] [2, 2, 2] 1 2
-1 [1, 3, 5, 2] [2, 2, 2] 1 2
-ls [1, 3, 5, 2] [2, 2, 2] 1 2
-1 [1, 3, 5, 2] [2, 2, 2] 1 2
+home [1, 3, 5, 2] [2, 2, 2] 1 2 2
+1 [1, 3, 5, 2] [2, 2, 2] 1 2 2
+ls [1, 3, 5, 2] [2, 2, 2] 1 2 2
+1 [1, 3, 5, 2] [2, 2, 2] 1 2 2
 [Follower { symbol: 'a', count: 2 }]
 TEXT
 
