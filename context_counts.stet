@@ -296,6 +296,7 @@ pub fn Counts.pruned<Symbol: Key + Owned + Copy + Ordered>(
   claim never panics except ["deep recursion"]
   claim terminates
   claim result.is_copy_of(self)
+  claim trie.keeps_the_commonest(@windows, result.windows)
   claim result.entry_count() == min(max_entries, @entry_count())
   claim trie.keeps_the_first_ties(@windows, result.windows, (a, b) => a < b)
 
@@ -312,6 +313,7 @@ pub fn Counts.pruned_by<Symbol: Key + Owned + Copy, K: Ordered>(
   claim never panics except ["deep recursion"]
   claim terminates
   claim result.is_copy_of(self)
+  claim trie.keeps_the_commonest(@windows, result.windows)
   claim result.entry_count() == min(max_entries, @entry_count())
   claim trie.keeps_the_first_ties(@windows, result.windows, (a, b) => key(a) < key(b))
 
@@ -325,6 +327,7 @@ fn Counts.pruned_with(
 ) -> Pruned<Symbol> {
   claim result.windows.nodes_below() == min(max_entries, @windows.nodes_below())
   claim result.is_copy_of(self)
+  claim trie.keeps_the_commonest(@windows, result.windows)
   claim if trie.is_an_order(before) { trie.keeps_the_first_ties(@windows, result.windows, before) }
 
   proof windows_are_shallow(self)
@@ -339,7 +342,26 @@ fn Counts.pruned_with(
 // empty list keeps everything. The entry for "a b c" is also dropped if that for "a b" or "b c" is,
 // which only matters where a minimum is lower than an earlier one.
 pub fn Counts.pruned_to_minimums(self, minimums: [Int]) -> Pruned<Symbol> {
-  Pruned { max_context: @max_context, windows: @windows.pruned_to_minimums(minimums) }
+  claim never panics except ["deep recursion"]
+  claim terminates
+  claim result.is_copy_of(self)
+  claim trie.keeps_what_stays(@windows, result.windows, minimums)
+
+  // No entry below its minimum is kept, and if the minimums never fall, all the others are.
+  claim every context: List<Symbol> {
+    every symbol: Symbol {
+      if @windows.going_on(context, symbol) < trie.minimum_for(minimums, context.size) {
+        result.windows.going_on(context, symbol) == 0
+      } else if trie.never_falls(minimums) {
+        result.windows.going_on(context, symbol) == @windows.going_on(context, symbol)
+      }
+    }
+  }
+
+  proof only_falls_need_endings_in_a_trie(self, minimums)
+  windows = @windows.pruned_to_minimums(minimums)
+  proof endings_have_more_at_minimums(self, windows, minimums)
+  Pruned { max_context: @max_context, windows }
 }
 
 // A read-only copy of some of a trie's entries. It doesn't hold the sequences, and later changes
@@ -434,7 +456,7 @@ spec fn Counts.is_saved_as<Symbol: Key + Owned + Copy + Bytes<Anywhere>>(
 }
 
 spec fn Pruned.is_copy_of(self, counts: Counts<Symbol>) -> Bool {
-  @max_context == counts.max_context and trie.keeps_the_commonest(counts.windows, @windows)
+  @max_context == counts.max_context and trie.keeps_true_counts(counts.windows, @windows)
 }
 
 // Tries that hold the same sequences have the same counts and evidence, however they came to hold

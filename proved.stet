@@ -22,6 +22,34 @@ pub fn removal_undoes_an_earlier_add(
   counts == twin
 }
 
+// Whatever the later minimums are, they never cost a symbol its count after the empty context.
+pub fn a_first_minimum_of_one_keeps_every_symbol(
+  counts: Counts<Text>,
+  minimums: [Int],
+  symbol: Text,
+) -> Bool {
+  require minimums.is_empty() or minimums[0] <= 1
+  claim result
+
+  counts.pruned_to_minimums(minimums).count([], symbol) == counts.count([], symbol)
+}
+
+// Even if the minimums fall, a copy never has more after a context than after its ending.
+pub fn no_minimums_put_a_context_above_its_ending(
+  counts: Counts<Text>,
+  minimums: [Int],
+  context: [Text],
+  dropped: Size,
+  symbol: Text,
+) -> Bool {
+  require dropped <= context.size
+  claim result
+
+  small = counts.pruned_to_minimums(minimums)
+  proof context_counts.pruning_is_faithful(counts, small, context, dropped, symbol)
+  small.count(context, symbol) <= small.count(context[dropped..], symbol)
+}
+
 // A trie that was saved is never refused, and loads as an equal one.
 pub fn loading_undoes_saving(counts: Counts<Text>) -> Bool {
   claim if succeeds { result }

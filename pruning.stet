@@ -234,6 +234,21 @@ spec fn is_cut_at<Symbol: Key + Owned + Copy>(
   }
 }
 
+// Whether each count in a copy is true, and so is its context's evidence.
+pub spec fn keeps_true_counts<Symbol: Key + Owned + Copy>(
+  whole: Node<Symbol>,
+  kept: Node<Symbol>,
+) -> Bool {
+  every prefix: List<Symbol> {
+    every symbol: Symbol {
+      if kept.going_on(prefix, symbol) > 0 {
+        kept.going_on(prefix, symbol) == whole.going_on(prefix, symbol)
+          and kept.going_past(prefix) == whole.going_past(prefix)
+      }
+    }
+  }
+}
+
 // Whether each count in a copy is true, and the copy also has all those that outrank it.
 pub spec fn keeps_the_commonest<Symbol: Key + Owned + Copy>(
   whole: Node<Symbol>,

@@ -4,7 +4,7 @@
 // A function that has a `proved require` is `internal`, here and in windowing.stet. If it were
 // `pub`, each importer's release would have to prove this package again for its own symbol type.
 
-part pruning, minimums, proofs/shape, proofs/budget, proofs/ties
+part pruning, minimums, proofs/shape, proofs/budget, proofs/ties, proofs/planning
 
 // A node stands for the prefix that leads to it. `ended` counts the paths that stop there, and
 // `continued` those that go on to a child.

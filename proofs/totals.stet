@@ -129,6 +129,72 @@ proof fn endings_have_more_in_a_copy<Symbol: Key + Owned + Copy>(
   claim prediction.endings_have_more(kept)
 }
 
+// If the minimums never fall, an entry that reaches its own has all the others that it needs.
+proof fn rising_minimums_suffice<Symbol: Key + Owned + Copy>(
+  counts: Counts<Symbol>,
+  minimums: [Int],
+  context: List<Symbol>,
+  symbol: Symbol,
+) {
+  require context.size <= 1 << 48
+  decreases context.size
+  claim if trie.never_falls(minimums)
+      and counts.windows.going_on(context, symbol) >= trie.minimum_for(minimums, context.size) {
+    counts.windows.stays(minimums, context, symbol)
+  }
+
+  if context.last() is some(last) {
+    trie.parent_has_more(counts.windows, context, symbol)
+    meaning.ending_totals_more(counts.sequences, context, 1, symbol)
+    rising_minimums_suffice(counts, minimums, context[1..], symbol)
+    rising_minimums_suffice(counts, minimums, context[..context.size - 1], last)
+  }
+}
+
+proof fn only_falls_need_endings_in_a_trie<Symbol: Key + Owned + Copy>(
+  counts: Counts<Symbol>,
+  minimums: [Int],
+) {
+  claim counts.windows.only_falls_need_endings(minimums)
+
+  prove every context: List<Symbol> {
+    every symbol: Symbol {
+      if trie.never_falls(minimums)
+          and counts.windows.going_on(context, symbol) >= trie.minimum_for(minimums, context.size) {
+        counts.windows.stays(minimums, context, symbol)
+      }
+    }
+  } by {
+    rising_minimums_suffice(counts, minimums, context, symbol)
+  }
+}
+
+// Pruning to minimums keeps an entry's endings, and their numbers are the trie's.
+proof fn endings_have_more_at_minimums<Symbol: Key + Owned + Copy>(
+  counts: Counts<Symbol>,
+  kept: Node<Symbol>,
+  minimums: [Int],
+) {
+  require trie.keeps_true_counts(counts.windows, kept)
+  require trie.keeps_what_stays(counts.windows, kept, minimums)
+  claim prediction.endings_have_more(kept)
+
+  prove every context: List<Symbol> {
+    every dropped in 0..context.size + 1 {
+      every symbol: Symbol {
+        if kept.going_on(context, symbol) > 0 {
+          kept.going_on(context, symbol) <= kept.going_on(context[dropped..], symbol)
+            and kept.going_past(context) <= kept.going_past(context[dropped..])
+        }
+      }
+    }
+  } by {
+    trie.endings_stay(counts.windows, minimums, context, dropped, symbol)
+    meaning.ending_totals_more(counts.sequences, context, dropped, symbol)
+    meaning.ending_has_more_evidence(counts.sequences, context, dropped)
+  }
+}
+
 // Loading only compares each context with the ending that's one shorter, which is enough.
 proof fn endings_have_more_once_checked<Symbol: Key + Owned + Copy>(root: Node<Symbol>) {
   require every _, child in root.children { trie.has_no_more(child, root) }

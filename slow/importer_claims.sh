@@ -43,12 +43,18 @@ fn kept(counts: Counts<Symbol>) -> Int {
   counts.pruned_by(9, s => $3).entry_count()
 }
 
+fn common(counts: Counts<Symbol>, symbol: Symbol) -> Int {
+  claim result == 0 or result >= 2
+
+  counts.pruned_to_minimums([2, 1]).count([], symbol)
+}
+
 fn main() {
   var counts = Counts<Symbol>.new(2)
   counts.add([$4])
   counts.merge(counts)
   counts.remove([$4])
-  Console.print("{suggestions(counts)} {kept(counts)} {counts.lookup([]) is none}")
+  Console.print("{suggestions(counts)} {kept(counts)} {common(counts, $4)} {counts.lookup([]) is none}")
 }
 STET
 }
