@@ -46,7 +46,6 @@ pub fn no_minimums_put_a_context_above_its_ending(
   claim result
 
   small = counts.pruned_to_minimums(minimums)
-  proof context_counts.pruning_is_faithful(counts, small, context, dropped, symbol)
   small.count(context, symbol) <= small.count(context[dropped..], symbol)
 }
 

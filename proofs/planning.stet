@@ -216,7 +216,6 @@ proof fn child_is_judged<Symbol: Key + Owned + Copy>(search: Search<Symbol>, pla
           }
   }
 
-  prove search.has_survivor(plan.size)
   count_at(search.root, path, parent.node, symbol)
   if not never_falls(search.minimums) and parent.depth > 0 {
     row_is_right(search, plan, parent.ending, symbol)
@@ -246,10 +245,7 @@ proof fn child_at<Symbol: Key + Owned + Copy>(
   decreases path.size
   claim root.has_at(path + [node.children.key_at(at)], node.children.value_at(at))
 
-  if path.first() is some(first) {
-    child_at(root.children[first], path[1..], node, at)
-    prove (path + [node.children.key_at(at)])[1..] == path[1..] + [node.children.key_at(at)]
-  }
+  if path.first() is some(first) { child_at(root.children[first], path[1..], node, at) }
 }
 
 // A finished row says whether any symbol stays, even one that has no child.
@@ -273,9 +269,7 @@ proof fn row_is_right<Symbol: Key + Owned + Copy>(
       and identical(search.survivors[next].node, child)
   }
 
-  prove search.has_survivor(number) and search.has_row(number, plan[number], plan[number].size)
   count_at(search.root, path, node, symbol)
-  if node.child_number(plan, number, symbol) is some(next) { prove search.has_survivor(next) }
 }
 
 // Numbering a child that should stay keeps all that was true.
@@ -310,16 +304,7 @@ proof fn search_grows<Symbol: Key + Owned + Copy>(
   claim after.has_done(plan)
   claim after.has_row(plan.size, row, at + 1)
 
-  prove before.has_survivor(plan.size)
   child_at(before.root, path, node, at)
-  prove after.has_survivor(size)
-  prove every number in 0..size { after.has_survivor(number) } by {
-    prove before.has_survivor(number)
-  }
-
-  prove every number in 0..plan.size { after.has_row(number, plan[number], plan[number].size) } by {
-    prove before.has_row(number, plan[number], plan[number].size)
-  }
 }
 
 proof fn search_ends<Symbol: Key + Owned + Copy>(search: Search<Symbol>, plan: Plan) {
@@ -332,7 +317,6 @@ proof fn search_ends<Symbol: Key + Owned + Copy>(search: Search<Symbol>, plan: P
     }
   } by {
     planned_if_it_stays(search, plan, 0, prefix, symbol)
-    prove search.paths[0].symbols + prefix == prefix
   }
 }
 
@@ -342,7 +326,6 @@ proof fn rows_fit<Symbol: Key + Owned + Copy>(search: Search<Symbol>, plan: Plan
   claim search.survivors[number].node.fits(plan, number)
 
   node = search.survivors[number].node
-  prove search.has_row(number, plan[number], plan[number].size)
   prove every at in 0..node.children.size {
     if plan[number][at] is some(next) {
       next > number and node.children.value_at(at).fits(plan, next)
@@ -368,13 +351,10 @@ proof fn planned_if_it_stays<Symbol: Key + Owned + Copy>(
     == search.root.stays(search.minimums, path + rest, symbol)
 
   row_is_right(search, plan, number, rest.first() else symbol)
-  if rest.is_empty() {
-    prove path + rest == path
-  } else if node.child_number(plan, number, rest[0]) is some(next) {
+  if rest.is_empty() { return }
+  if node.child_number(plan, number, rest[0]) is some(next) {
     planned_if_it_stays(search, plan, next, rest[1..], symbol)
-    prove path + [rest[0]] + rest[1..] == path + rest
   } else {
     ancestors_stay(search.root, search.minimums, path + rest, path.size, symbol)
-    prove (path + rest)[..path.size] == path
   }
 }
