@@ -1,7 +1,7 @@
 # Notes
 
 ## Open questions about the spec
-- **What should a minimum that's lower than an earlier one keep?** With minimums 3, 1, the ticket would keep "commit" twice after "test", and drop "commit" twice after the empty context, which breaks rule 4. It would also keep "test" once after "edit", and drop "edit" itself, which today's format can't save (rule 11). Taken as dropping just such entries too, so "test" after "test" would still stay with a count of 1. Minimums that never fall aren't affected. The other choices are to refuse such a list, or to keep entries that are below their minimum.
+- **What should a minimum that's lower than an earlier one keep?** With minimums 3, 1 and a trie of "edit test commit", "pull test commit" and "pull test deploy", the ticket would keep "commit" twice after "test", and drop "commit" twice after the empty context, which breaks rule 4. It would also keep "test" once after "edit", and drop "edit" itself, which today's format can't save (rule 11). Taken as dropping just such entries too, so a phrase that was seen once still stays if each of its words was seen three times. Minimums that never fall aren't affected. The other choices are to refuse such a list, or to keep entries that are below their minimum.
 
 ## Rules that must always hold
 1. A count is the number of times that the symbol came right after the context inside one of the sequences that I added and haven't removed. No context runs across two sequences.

@@ -37,6 +37,7 @@ A symbol can be anything that can be a Map's key and can be copied, such as a Te
 | `count(context, symbol)` | Returns one count, with no falling back. |
 | `merge(other)` | Adds all of the other trie's sequences, at this trie's `max_context`. |
 | `pruned(max_entries)` | Returns a read-only `Pruned` copy of the entries with the highest counts. An entry is one symbol's count after one context. |
+| `pruned_to_minimums(minimums)` | Returns a `Pruned` copy of the entries that reach a minimum count for their context's length, as described below. |
 | `to_bytes()`, `from_bytes(saved, max_context)` | Save and load it, as described below. |
 | `held_sequences()` | Returns a Map of each different sequence that's held, with how often. Its order means nothing. |
 | `times_held(sequence)`, `sequence_count`, `symbol_count()`, `entry_count()` | Say how much is held. |
@@ -58,6 +59,13 @@ A Prediction borrows its trie, so keep the result of `followers` or `best` if yo
 `best` and `pruned` settle ties by the symbols' order, so a removed sequence leaves no trace in them. A variant has no order, so give a key in its place, as in `best_by(3, screen => screen.name)` or `pruned_by(1000, screen => screen.name)`. Give each symbol a different key, or a removed sequence can affect which of two tied symbols you get.
 
 A `Pruned` has `lookup`, `count`, `entry_count`, `to_bytes` and `from_bytes`. Its evidence still includes the followers that were dropped, and a lookup falls back from a context that has none left.
+
+## Pruning to minimums
+A budget drops rare words along with rare phrases. `counts.pruned_to_minimums([1, 5])` keeps a word that was seen once, but a phrase only if it was seen five times.
+
+The first minimum is for entries after the empty context, the second for those after one symbol, and so on. The last also serves for all longer contexts, and those for lengths above `max_context` are ignored. A minimum below 1 acts as 1, and an empty list keeps everything. There are no ties to settle, so symbols need no order or key.
+
+**If a minimum is lower than an earlier one, an entry that reaches it can still be dropped.** The entry for "a b c" goes if that for "b c" does, since a longer context never has a higher count than its ending. It also goes if that for "a b" does, since a copy stores it under that one. So `[3, 1]` keeps the words that were seen three times, and every phrase that has only those words.
 
 ## Saving and loading
 Text and integers can be saved as they are. Give a record or a variant of your own a line for `Bytes`, and run `stet accept` before you release. A program that never saves or loads needs neither.
@@ -112,7 +120,13 @@ Each symbol that's added or removed touches up to `max_context + 1` entries. A l
 | Those million words, in 50,000 sequences | 5,249,050 | 0.10 s | 0.96 s |
 | Their copy of 100,000 entries | 1,086,127 | 0.03 s | 0.02 s |
 
-Loading a trie counts each different sequence once, however often it's held. All these times are from test/large.stet, which holds two such tries at once, and peaks at about 930 MB.
+| Pruning those words to minimums | Entries | Time | To a budget of as many |
+|-|-:|-:|-:|
+| 1, 5 | 95,401 | 0.04 s | 0.23 s |
+| 2, 1 | 2,279,646 | 1.45 s | 0.91 s |
+| None | 2,491,025 | 1.07 s | 1.02 s |
+
+Loading a trie counts each different sequence once, however often it's held. All these times are from test/large.stet, which holds two such tries at once, and peaks at about 950 MB.
 
 ## What's proved
 **Counting**
@@ -131,9 +145,10 @@ Loading a trie counts each different sequence once, however often it's held. All
 - `best` and `best_by` return `limit` different followers, or all of them if there are fewer, with their true counts. They're in order of count and then of symbol or key, and none is left out in favor of a worse one.
 
 **Pruning**
-- A pruned copy has exactly `max_entries` entries, or all of them if there are fewer.
-- Every count that it keeps is the true one. None is kept while a higher one is dropped, or an equal one with a shorter context, or an equal one of the same length whose symbol or key is smaller where the two first differ.
-- Its `lookup` uses the longest ending that had enough evidence in the trie and still has a follower, and gives that evidence and the counts that were kept.
+- Every count that a copy keeps is the true one.
+- A copy that's pruned to a budget has exactly `max_entries` entries, or all of them if there are fewer. None is kept while a higher one is dropped, or an equal one with a shorter context, or an equal one of the same length whose symbol or key is smaller where the two first differ.
+- A copy that's pruned to minimums has no entry below its minimum, and has all the others if the minimums never fall. Whatever they are, it has the entry for "a b c" exactly when that reaches its minimum and it has those for "a b" and "b c". So a first minimum of 1 keeps every symbol.
+- Either copy has the trie's `max_context`. Its `lookup` uses the longest ending that had enough evidence in the trie and still has a follower, and gives that evidence and the counts that were kept.
 
 **Saving and loading**
 - A trie's saved bytes load as an equal trie, if you accept its context length. Equal tries give identical bytes. For a pruned copy, both of those are only tested.
@@ -148,7 +163,7 @@ Loading a trie counts each different sequence once, however often it's held. All
 
 ### Where the proofs stop
 - Each proof is checked for Int or Text symbols, and most for both. Those of `best_by` and `pruned_by` are checked for Int symbols with Int keys, from a key function that has no effects.
-- What's under Pruning is about a copy that `pruned` or `pruned_by` made.
+- What's under Pruning is about a copy that `pruned`, `pruned_by` or `pruned_to_minimums` made.
 - The order of ties relies on `<` being a real order on your symbols or keys, which it isn't if a key is NaN.
 - They say nothing about a call that panics in one of the four ways above.
 - They assume that Stet's standard library keeps its own claims.
@@ -157,9 +172,9 @@ Loading a trie counts each different sequence once, however often it's held. All
 ### What's only tested
 - Variants as symbols, against a plain model.
 - That a program which imports the package can be released, with five kinds of symbol, whether or not it saves them, in test/release.sh.
-- That two copies from `pruned` are `==` if their tries are, and that later changes to a trie don't reach a copy.
+- That two copies from the same budget or minimums are `==` if their tries are, and that later changes to a trie don't reach a copy.
 - That a saved copy loads as an equal one, that equal copies give identical bytes, and that dropped symbols leave no trace in them.
 - That saving succeeds unless a symbol is unwritable, and that the bytes are as FORMAT.md says.
 - Which refusal intact or forged bytes get.
 - The failures' messages, and running at full size: a million words in test/large.stet, and a deep context in test/deep.stet.
-- That falling back is quick, in test/lookup_time.stet, and that loading many repeats or refusing a long context is, in test/load_time.stet. No test checks any other speed, or the memory.
+- That falling back is quick, in test/lookup_time.stet, that pruning a deep trie to minimums is, in test/pruning_time.stet, and that loading many repeats or refusing a long context is, in test/load_time.stet. No test checks any other speed, or the memory.
