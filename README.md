@@ -97,7 +97,7 @@ fn main() {
 }
 ```
 
-What you load equals what you saved, and has its context length. `max_context` is only the greatest that you accept. If you leave it out there's no limit, so give one for bytes that you don't trust: a few megabytes could otherwise use up your memory or your stack.
+What you load equals what you saved, and has its context length. `max_context` is only the greatest that you accept. If you leave it out there's no limit, so give one for bytes that you don't trust: they could otherwise use up your memory or your stack. A trie of just 16 KB has taken 3 GB to load.
 
 | `LoadError` | What it means |
 |-|-|
@@ -130,13 +130,13 @@ Loading a trie counts each different sequence once, however often it's held. All
 
 ## What's proved
 **Counting**
-- A count is the number of places, inside the sequences that are held, where the symbol comes right after the context. So no context runs across two sequences.
+- A count is the number of places, inside the sequences that are held, where the symbol comes right after the context. So no context runs across two sequences. A context that's longer than `max_context` has no counts.
 - A longer context never has a higher count for a symbol than any of its endings does, in a trie or in a pruned copy.
 - `sequence_count` and `symbol_count` are the totals for the sequences that are held. `entry_count` counts each context and symbol that has a count, once.
 - `held_sequences` has just the sequences that are held, each with how often.
 
 **Changing**
-- `add`, `remove` and `merge` change which sequences are held in just the way that's described above.
+- `add` holds its sequence once more, `remove` once less, and `merge` adds all of the other trie's. No other sequence is affected.
 - `remove` is refused exactly when the sequence isn't held, and `add` and `merge` exactly when the number of sequences or symbols wouldn't fit in an Int. A call that fails changes nothing.
 - Two tries are `==` exactly when they have the same `max_context` and hold the same sequences, and then they have the same counts and evidence. So a removal undoes an add, whatever came in between.
 
@@ -146,26 +146,28 @@ Loading a trie counts each different sequence once, however often it's held. All
 
 **Pruning**
 - Every count that a copy keeps is the true one.
-- A copy that's pruned to a budget has exactly `max_entries` entries, or all of them if there are fewer. None is kept while a higher one is dropped, or an equal one with a shorter context, or an equal one of the same length whose symbol or key is smaller where the two first differ.
-- A copy that's pruned to minimums has no entry below its minimum, and has all the others if the minimums never fall. Whatever they are, it has the entry for "a b c" exactly when that reaches its minimum and it has those for "a b" and "b c". So a first minimum of 1 keeps every symbol.
+- A copy that's pruned to a budget has exactly `max_entries` entries, or all of them if there are fewer. It keeps the highest counts. Among equal counts it keeps the shorter context, and then the entry with the smaller symbol or key at the first place where they differ.
+- A copy that's pruned to minimums has no entry below its minimum. It has all the others, unless a minimum is lower than an earlier one. Then it has an entry such as "a b c" exactly when that reaches its minimum and "a b" and "b c" are both kept. A first minimum of 1 always keeps every symbol.
 - Either copy has the trie's `max_context`. Its `lookup` uses the longest ending that had enough evidence in the trie and still has a follower, and gives that evidence and the counts that were kept.
 
 **Saving and loading**
-- A trie's saved bytes load as an equal trie, if you accept its context length. Equal tries give identical bytes. For a pruned copy, both of those are only tested.
+- A trie's saved bytes load as an equal trie, if you use the same symbol type and accept its context length. Equal tries give identical bytes. For a pruned copy, both of those are only tested.
 - The bytes of a trie or a copy are refused as damaged if they're cut short, have more after their end, or have any one byte changed.
 - Whatever loads has a context length that you accept. A loaded trie has all that's proved above. In a loaded copy, no entry's context is too long, no count is higher than its ending's, and a context's evidence is at least its followers' counts together. Its `lookup` uses the longest ending that has a follower and enough evidence.
 
 **Not panicking.** No call in the tables above panics, and nor does one on a `Pruned`, except in these ways:
+- You pass a `max_context`, `max_entries` or `limit` that's negative or above 2^56.
 - It runs out of memory.
-- It runs out of stack. Calls recurse as deep as the longest context that's held, and so does `==`. A depth of 10,000 is tested. By hand, adding, looking up, pruning, saving, loading and removing worked at 60,000. `pruned` panicked at 150,000, and `add` and loading a forged copy at a million.
+- It runs out of stack. Calls recurse as deep as the longest context that's held, and so does `==`. A depth of 10,000 is tested. By hand, adding, looking up, pruning, saving, loading and removing worked at 60,000. `pruned` panicked at 150,000, loading a forged copy at 300,000, and `add` at a million.
 - `entry_count` meets 2^63 entries, which no memory could hold. That's checked at run time.
 - Your key function panics, or code of yours that runs when a symbol is written or read.
 
 ### Where the proofs stop
 - Each proof is checked for Int or Text symbols, and most for both. Those of `best_by` and `pruned_by` are checked for Int symbols with Int keys, from a key function that has no effects.
-- What's under Pruning is about a copy that `pruned`, `pruned_by` or `pruned_to_minimums` made.
+- What's under Pruning is about a copy that `pruned`, `pruned_by` or `pruned_to_minimums` made. That it still holds after you save and load the copy is only tested.
+- They don't cover loading after you've changed your symbol type. If you drop a field, and two saved sequences or entries become the same, the bytes are refused as damaged.
 - The order of ties relies on `<` being a real order on your symbols or keys, which it isn't if a key is NaN.
-- They say nothing about a call that panics in one of the four ways above.
+- They say nothing about a call that panics in one of the ways above.
 - They assume that Stet's standard library keeps its own claims.
 - Your release doesn't prove them again for your symbol type, unless a claim of your own relies on them. Then that search can fail. It does if the key that you give `pruned_by` interpolates, as `s => "{s}"` does, so put such a key in a named function. slow/importer_claims.sh tries six kinds of symbol, and a program that loads.
 
