@@ -3,6 +3,7 @@
 import bytes { Bytes }
 import context_counts { Counts, NotAdded, Pruned }
 import ./helpers { words }
+import ./model { MaxContext, Screen }
 
 data OldCommand is Bytes { name: Text, flags: u8 }
 
@@ -54,4 +55,25 @@ test "a copy that still loads can have lower counts than a fresh one" {
 
   fresh = Counts<Command>.from_bytes(old_sessions().to_bytes()).pruned_to_minimums([2])
   expect fresh.entry_count() == 3 and fresh.count(commands("cd"), Command { name: "ls" }) == 3
+}
+
+// There are so few of these that generated sequences often become the same.
+data OldVisit is Bytes { screen: Screen, is_first: Bool }
+type OldVisits = List<OldVisit> where it.size <= 3
+
+data Visit { screen: Screen }
+Visit is Bytes { removed = ["is_first"] }
+
+test "any trie loads as the one that adding its sequences, as they now read, would give" (
+  max_context: MaxContext,
+  sequences: List<OldVisits>,
+) {
+  var saved = Counts<OldVisit>.new(max_context), fresh = Counts<Visit>.new(max_context)
+  for sequence in sequences {
+    saved.add(sequence)
+    fresh.add(sequence.map(visit => Visit { screen: visit.screen }))
+  }
+
+  loaded = Counts<Visit>.from_bytes(saved.to_bytes())
+  expect loaded == fresh and loaded.to_bytes() == fresh.to_bytes()
 }

@@ -105,13 +105,44 @@ test "repeats below 1 are damaged" {
   expect load(forge_trie(1, [("a", 2), ("b", each(0, -1, Int.min_value()))])) fails :damaged
 }
 
-test "a sequence that's there twice is damaged, however it's spelled" {
+test "a sequence that's there twice in identical bytes is damaged" {
   expect load(forge_trie(1, [("a", 1), ("b", 1), ("a", 2)])) fails :damaged
+}
 
-  // These are both [7], packed in one byte and in two.
-  rows: List<(List<u8>, Int)> = [([65, 7], 1), ([233, 1, 7, 0], 1)]
-  expect Counts<Int>.from_bytes(forge('T', 1, bytes.encode(rows[1..]))).times_held([7]) == 1
-  expect Counts<Int>.from_bytes(forge('T', 1, bytes.encode(rows))) fails :damaged
+// Each of these spells [7], packed in that many bytes.
+type Spelling = one_byte | two_bytes | four_bytes
+
+fn Spelling.encoded(self) -> List<u8> {
+  match self {
+    :one_byte => [65, 7]
+    :two_bytes => [233, 1, 7, 0]
+    :four_bytes => [234, 1, 7, 0, 0, 0]
+  }
+}
+
+fn load_sevens(rows: [(Spelling, Int)]) -> Counts<Int> {
+  body = bytes.encode(rows.map(((spelling, times)) => (spelling.encoded(), times)))
+  Counts<Int>.from_bytes(forge('T', 1, body))
+}
+
+test "two spellings of a sequence are added up, if each is sound and their sum fits" {
+  expect load_sevens([(:one_byte, 1), (:two_bytes, 2)]).times_held([7]) == 3
+  expect load_sevens([(:one_byte, 3), (:two_bytes, -1)]) fails :damaged
+  expect load_sevens([(:one_byte, -1), (:two_bytes, 3)]) fails :damaged
+  expect load_sevens([(:one_byte, 1 << 62), (:two_bytes, 1 << 62)]) fails :damaged
+  expect load_sevens([(:one_byte, 1), (:two_bytes, 1), (:one_byte, 1)]) fails :damaged
+}
+
+test "any three spellings load as their sum, unless one repeats, is below 1 or overflows" {
+  rows = List.filled_by(3, _ => (each(Spelling.all), each(0, 1, (1 << 62) - 1, Int.max_value())))
+  total = rows.sum(row => i128(row.1))
+  if Set.of(rows.map(row => row.0)).size == 3
+      and rows.all(row => row.1 >= 1)
+      and total <= Int.max_value() {
+    expect load_sevens(rows).times_held([7]) == total
+  } else {
+    expect load_sevens(rows) fails :damaged
+  }
 }
 
 test "intact bytes with a bad kind, context length or body are damaged" {
