@@ -28,7 +28,9 @@ The writer puts rows in the order that's given below, comparing bytes as a dicti
 ### A trie
 The body is a list with a row `(sequence, times)` for each different sequence. `sequence` is a run of bytes that encodes a list of symbols, and the rows are in order of those bytes. No counts are saved, since loading works them out.
 
-It's damaged if a sequence can't be read or is there twice, if `times` is below 1, or if the total number of sequences or of symbols doesn't fit in an Int.
+Rows whose bytes differ can read as the same sequence, as when the symbols have dropped a field. That sequence is held as often as they are together.
+
+It's damaged if a sequence can't be read, if two rows have identical bytes for theirs, if any row's `times` is below 1, or if the total number of sequences or of symbols doesn't fit in an Int.
 
 This trie has context length 1, and holds "a b" twice:
 ```text
@@ -45,7 +47,7 @@ The body is a pair of the empty context's evidence and a list, with a row `(cont
 The entry's context and symbol together make a longer context. `evidence` is that longer context's, even if its followers were all dropped. The rows are depth first, so those of the longer context come right after this one, and one context's rows are in order of their symbols' bytes.
 
 It's damaged if:
-- A symbol can't be read, an entry is there twice, or an entry's context has no row.
+- A symbol can't be read, two rows read as the same entry, or an entry's context has no row.
 - A count is below 1.
 - A context that's longer than the context length has an entry, or any evidence.
 - A context's evidence is less than its followers' counts together, or more than the count in its own row.

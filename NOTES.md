@@ -14,7 +14,7 @@
 8. The best followers are the commonest ones, in order, with their true counts.
 9. No call panics, unless it runs out of memory or stack. The context length has no limit.
 10. If my program has no claims about this package, its release doesn't depend on this package's proofs, whatever my symbols are. If it never saves or loads, its symbols needn't be writable.
-11. Loading what I saved gives something equal to it, with the same answers, in this release and in later ones.
+11. Loading what I saved gives something equal to it, with the same answers, in this release and in later ones. If I change the symbols' type and they can still be read, a trie loads as the one that I'd get by adding its sequences as they now read.
 12. The bytes depend only on what's held now and the context length, so equal tries give identical bytes, and so do equal pruned copies. A copy's bytes hold no sequences, and no symbol that occurs only in dropped entries.
 13. Any bytes are either refused or give a trie or copy that keeps every rule. Bytes that aren't ours, are cut short, have more after their end or have one byte changed are refused as damaged.
 14. Bytes with a greater context length than I accept are refused before anything is counted.

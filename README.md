@@ -110,6 +110,13 @@ Equal tries give identical bytes, and so do equal copies. A trie's bytes hold al
 
 `to_bytes` fails with `UnwritableSymbol` if a symbol wouldn't load as itself. That only happens if your type's line loses something, as `skip` does, or a symbol nests deeper than Stet's limit of about 256 levels.
 
+### If your symbol type changes
+As long as its symbols can still be read, a trie loads as the one that you'd get by adding its sequences as they now read. So if you drop a field, sequences that differed only in that field load as one, which is held as often as they were together.
+
+**A pruned copy can't do that, since it doesn't know what it dropped.** It's refused as damaged if two of its entries now read the same, and one that does load may have lower counts than a fresh one. So keep the trie, and prune again from the loaded trie.
+
+The symbols' type isn't saved, so the wrong type may load without a refusal. A `Counts<Int>` that holds `[104, 105]` loads as a `Counts<Char>` that holds `['h', 'i']`.
+
 ## Size and speed
 A `Counts` keeps one copy of each different sequence, since nothing less can tell for sure whether it was added. A `Pruned` doesn't.
 
@@ -165,7 +172,7 @@ Loading a trie counts each different sequence once, however often it's held. All
 ### Where the proofs stop
 - Each proof is checked for Int or Text symbols, and most for both. Those of `best_by` and `pruned_by` are checked for Int symbols with Int keys, from a key function that has no effects.
 - What's under Pruning is about a copy that `pruned`, `pruned_by` or `pruned_to_minimums` made. That it still holds after you save and load the copy is only tested.
-- They don't cover loading after you've changed your symbol type. If you drop a field, and two saved sequences or entries become the same, the bytes are refused as damaged.
+- They don't cover loading after you've changed your symbol type.
 - The order of ties relies on `<` being a real order on your symbols or keys, which it isn't if a key is NaN.
 - They say nothing about a call that panics in one of the ways above.
 - They assume that Stet's standard library keeps its own claims.
@@ -177,6 +184,7 @@ Loading a trie counts each different sequence once, however often it's held. All
 - That two copies from the same budget or minimums are `==` if their tries are, and that later changes to a trie don't reach a copy.
 - That a saved copy loads as an equal one, that equal copies give identical bytes, and that dropped symbols leave no trace in them.
 - That saving succeeds unless a symbol is unwritable, and that the bytes are as FORMAT.md says.
+- That a trie loads as its sequences now read, after its symbols gain or drop a field.
 - Which refusal intact or forged bytes get.
 - The failures' messages, and running at full size: a million words in test/large.stet, and a deep context in test/deep.stet.
 - That falling back is quick, in test/lookup_time.stet, that pruning a deep trie to minimums is, in test/pruning_time.stet, and that loading many repeats or refusing a long context is, in test/load_time.stet. No test checks any other speed, or the memory.

@@ -172,8 +172,12 @@ fn read_sequences<Symbol: Key + Owned + Copy + Bytes<Anywhere>>(
     if are_rows_of(rows, held) and can_be_held(held) { result is some(found) and found == held }
   }
 
-  var sequences = Map<List<Symbol>, Int>()
+  var sequences = Map<List<Symbol>, Int>(), spellings = Set<[u8]>()
   for at, (encoded, times) in rows {
+    invariant every spelling in spellings {
+      any row in rows[..at] { row.0 == spelling }
+    }
+
     invariant every _, repeats in sequences { repeats > 0 }
     invariant every held: Map<List<Symbol>, Int> {
       if are_rows_of(rows, held) { has_first_rows(sequences, held, rows, at) }
@@ -181,11 +185,12 @@ fn read_sequences<Symbol: Key + Owned + Copy + Bytes<Anywhere>>(
 
     proof next_row_is_new(sequences, rows, at)
     spec earlier = sequences
+    if times < 1 or not spellings.add(encoded) { return none }
     sequence = try bytes.try_decode<List<Symbol>>(encoded)
 
-    // A sequence can be spelled in several ways, so comparing the rows wouldn't find every repeat.
-    if times < 1 or sequences.has(sequence) { return none }
-    sequences[sequence] = times
+    // Different bytes can read as the same sequence, as when its symbols have dropped a field.
+    edit total = sequences.get_or_insert(sequence, 0)
+    total = try total.checked_add(times)
     proof one_more_row(earlier, sequences, rows, at, sequence)
   }
 

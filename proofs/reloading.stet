@@ -94,7 +94,12 @@ proof fn one_more_row<Symbol: Key + Owned + Copy + Bytes<Anywhere>>(
   }
 
   require every other: List<Symbol> {
-    found.get(other) == if other == sequence { some(rows[at].1) } else { earlier.get(other) }
+    found.get(other)
+      == if other == sequence {
+        some((earlier.get(other) else 0) + rows[at].1)
+      } else {
+        earlier.get(other)
+      }
   }
 
   claim every held: Map<List<Symbol>, Int> {
