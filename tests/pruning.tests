@@ -1,4 +1,4 @@
-import ./helpers { answer_of, numbers, of_lines, of_model, of_model_as_numbers, words }
+import ./helpers { answer_of, numbers, of_lines, of_model, of_model_as_numbers, sessions, words }
 import ./model { Answer, MaxContext, Model, Screen, Sequences, all_contexts }
 
 test "a pruned copy keeps the commonest entries, and the evidence of those it drops" {
@@ -17,6 +17,18 @@ test "a budget can be 0, or more than there is" {
   counts = of_lines(1, ["a b", "a b", "a c"])
   expect counts.pruned(0).lookup([]) is none
   expect counts.entry_count() == 5 and counts.pruned(each(5, 6, 1 << 56)).entry_count() == 5
+}
+
+test "a budget below 0 acts as 0" {
+  budget = each(-1, Int.min_value())
+  small = each(sessions().pruned(budget), sessions().pruned_by(budget, word => word))
+  expect small == sessions().pruned(0) and small.lookup(words("pull test")) is none
+}
+
+test "the largest budget keeps every entry" {
+  budget = each((1 << 56) + 1, Int.max_value())
+  small = each(sessions().pruned(budget), sessions().pruned_by(budget, word => word))
+  expect small.entry_count() == 12
 }
 
 test "of equal counts, the shorter context is kept, and then the smaller symbols from the oldest" {

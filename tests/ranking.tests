@@ -1,5 +1,5 @@
 import context_counts { Counts, Follower }
-import ./helpers { numbers, of_lines, of_model, of_model_as_numbers, words }
+import ./helpers { numbers, of_lines, of_model, of_model_as_numbers, sessions, words }
 import ./model { MaxContext, Model, Screen, Sequences, all_contexts }
 
 fn best_words(counts: Counts<Text>, limit: Size) -> Text {
@@ -12,6 +12,19 @@ test "the best followers are the commonest, and then the smallest" {
   expect best_words(counts, 0) == ""
   expect best_words(counts, 3) == "b=3 c=2 a=1"
   expect best_words(counts, 1 << 56) == "b=3 c=2 a=1 d=1"
+}
+
+test "a limit below 0 gives no followers, and the largest gives them all" {
+  (counts, small) = (sessions(), sessions().pruned(12))
+  all = [
+    Follower { symbol: Text("commit"), count: 2 },
+    Follower { symbol: Text("deploy"), count: 1 },
+  ]
+  (limit, size) = each((-1, 0), (Int.min_value(), 0), (Int.max_value(), 2))
+  for found in [counts.lookup(words("test")), small.lookup(words("test"))] {
+    next = found else panic("no answer")
+    expect next.best(limit) == all[..size] and next.best_by(limit, word => word) == all[..size]
+  }
 }
 
 test "a removed sequence leaves no trace in how ties are ranked" {
