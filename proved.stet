@@ -1,6 +1,6 @@
 // This file is only here for its proofs, and the package's users can't import it.
 
-import ./context_counts { Counts, Pruned }
+import ./context_counts { Counts, Follower, Prediction, Pruned }
 import ./envelope
 
 // Adds a sequence to just one of two equal tries, adds more to both, and then removes it again.
@@ -20,6 +20,27 @@ pub fn removal_undoes_an_earlier_add(
   counts.remove(sequence) catch _ { return false }
   proof context_counts.equal_if_they_hold_the_same(counts, twin)
   counts == twin
+}
+
+// A call's own claims don't cover making its arguments fit their types, so these two pass any Int.
+pub fn no_budget_panics(
+  counts: Counts<Int>,
+  budget: Int,
+  key: fn(Int) -> Int,
+) -> (Pruned<Int>, Pruned<Int>) {
+  claim never panics except ["deep recursion"]
+
+  (counts.pruned(budget), counts.pruned_by(budget, key))
+}
+
+pub fn no_limit_panics(
+  next: Prediction<Int>,
+  limit: Int,
+  key: fn(Int) -> Int,
+) -> (List<Follower<Int>>, List<Follower<Int>>) {
+  claim never panics
+
+  (next.best(limit), next.best_by(limit, key))
 }
 
 // Whatever the later minimums are, they never cost a symbol its count after the empty context.
