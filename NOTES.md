@@ -12,7 +12,7 @@
 6. Merging gives what I'd have got by adding the other trie's sequences myself. Its context length may differ, and mine stays as it is.
 7. Every count in a pruned copy is a true one. A copy that's pruned to a budget fits it, drops no more than it has to, and drops the rarest first. The budget is in entries, where an entry is one symbol's count after one context.
 8. The best followers are the commonest ones, in order, with their true counts.
-9. No call panics, unless it runs out of memory or stack. The context length has no limit.
+9. No call panics, unless it runs out of memory or stack, or I give a context length that's below 0 or above 2^56. A budget or a number of best followers may be any integer. One below 0 acts as 0, and more than there are gives them all.
 10. If my program has no claims about this package, its release doesn't depend on this package's proofs, whatever my symbols are. If it never saves or loads, its symbols needn't be writable.
 11. Loading what I saved gives something equal to it, with the same answers, in this release and in later ones. If I change the symbols' type and they can still be read, a trie loads as the one that I'd get by adding its sequences as they now read.
 12. The bytes depend only on what's held now and the context length, so equal tries give identical bytes, and so do equal pruned copies. A copy's bytes hold no sequences, and no symbol that occurs only in dropped entries.

@@ -44,7 +44,7 @@ A symbol can be anything that can be a Map's key and can be copied, such as a Te
 
 `add` and `merge` fail with `Overflow` if a total wouldn't fit in an Int. A call that fails changes nothing.
 
-`max_context`, `max_entries` and `limit` are Sizes, from 0 to 2^56. For no limit, pass `1 << 56`. An Int outside that range, such as `Int.max_value()`, panics at your call.
+`max_entries` and `limit` can be any Int. One below 0 acts as 0, and more than there are gives them all. But `max_context` is a Size, from 0 to 2^56. For no limit, pass `1 << 56`. An Int outside that range, such as `Int.max_value()`, panics at your call.
 
 | `Prediction<Symbol>` | What it gives |
 |-|-|
@@ -149,11 +149,11 @@ Loading a trie counts each different sequence once, however often it's held. All
 
 **Suggesting**
 - A trie's `lookup` uses the longest ending that has enough evidence, and its `evidence`, `count` and `followers` are that ending's.
-- `best` and `best_by` return `limit` different followers, or all of them if there are fewer, with their true counts. They're in order of count and then of symbol or key, and none is left out in favor of a worse one.
+- `best` and `best_by` return `limit` different followers, or all of them if there are fewer, with their true counts. A `limit` below 0 gives none. The followers are in order of count and then of symbol or key, and none is left out in favor of a worse one.
 
 **Pruning**
 - Every count that a copy keeps is the true one.
-- A copy that's pruned to a budget has exactly `max_entries` entries, or all of them if there are fewer. It keeps the highest counts. Among equal counts it keeps the shorter context, and then the entry with the smaller symbol or key at the first place where they differ.
+- A copy that's pruned to a budget has exactly `max_entries` entries, or all of them if there are fewer, or none if the budget is below 0. It keeps the highest counts. Among equal counts it keeps the shorter context, and then the entry with the smaller symbol or key at the first place where they differ.
 - A copy that's pruned to minimums has no entry below its minimum. It has all the others, unless a minimum is lower than an earlier one. Then it has an entry such as "a b c" exactly when that reaches its minimum and "a b" and "b c" are both kept. A first minimum of 1 always keeps every symbol.
 - Either copy has the trie's `max_context`. Its `lookup` uses the longest ending that had enough evidence in the trie and still has a follower, and gives that evidence and the counts that were kept.
 
@@ -163,7 +163,7 @@ Loading a trie counts each different sequence once, however often it's held. All
 - Whatever loads has a context length that you accept. A loaded trie has all that's proved above. In a loaded copy, no entry's context is too long, no count is higher than its ending's, and a context's evidence is at least its followers' counts together. Its `lookup` uses the longest ending that has a follower and enough evidence.
 
 **Not panicking.** No call in the tables above panics, and nor does one on a `Pruned`, except in these ways:
-- You pass a `max_context`, `max_entries` or `limit` that's negative or above 2^56.
+- You pass a `max_context` that's negative or above 2^56.
 - It runs out of memory.
 - It runs out of stack. Calls recurse as deep as the longest context that's held, and so does `==`. A depth of 10,000 is tested. By hand, adding, looking up, pruning, saving, loading and removing worked at 60,000. `pruned` panicked at 150,000, loading a forged copy at 300,000, and `add` at a million.
 - `entry_count` meets 2^63 entries, which no memory could hold. That's checked at run time.

@@ -288,16 +288,17 @@ pub fn Counts.from_bytes<Symbol: Key + Owned + Copy + Bytes<Anywhere>>(
 }
 
 // Returns a read-only copy of the max_entries entries with the highest counts. Among equal counts
-// it prefers the shorter context, and then the smaller symbols, compared from the oldest.
+// it prefers the shorter context, and then the smaller symbols, compared from the oldest. A budget
+// below 0 acts as 0.
 pub fn Counts.pruned<Symbol: Key + Owned + Copy + Ordered>(
   self,
-  max_entries: Size,
+  max_entries: Int,
 ) -> Pruned<Symbol> {
   claim never panics except ["deep recursion"]
   claim terminates
   claim result.is_copy_of(self)
   claim trie.keeps_the_commonest(@windows, result.windows)
-  claim result.entry_count() == min(max_entries, @entry_count())
+  claim result.entry_count() == min(max(max_entries, 0), @entry_count())
   claim trie.keeps_the_first_ties(@windows, result.windows, (a, b) => a < b)
 
   @pruned_with(max_entries, (a, b) => a < b)
@@ -307,14 +308,14 @@ pub fn Counts.pruned<Symbol: Key + Owned + Copy + Ordered>(
 // so give each symbol a different one, or the copy may depend on the order of past changes.
 pub fn Counts.pruned_by<Symbol: Key + Owned + Copy, K: Ordered>(
   self,
-  max_entries: Size,
+  max_entries: Int,
   key: fn(Symbol) -> K,
 ) -> Pruned<Symbol> {
   claim never panics except ["deep recursion"]
   claim terminates
   claim result.is_copy_of(self)
   claim trie.keeps_the_commonest(@windows, result.windows)
-  claim result.entry_count() == min(max_entries, @entry_count())
+  claim result.entry_count() == min(max(max_entries, 0), @entry_count())
   claim trie.keeps_the_first_ties(@windows, result.windows, (a, b) => key(a) < key(b))
 
   @pruned_with(max_entries, (a, b) => key(a) < key(b))
@@ -322,10 +323,10 @@ pub fn Counts.pruned_by<Symbol: Key + Owned + Copy, K: Ordered>(
 
 fn Counts.pruned_with(
   self,
-  max_entries: Size,
+  max_entries: Int,
   before: fn(Symbol, Symbol) -> Bool,
 ) -> Pruned<Symbol> {
-  claim result.windows.nodes_below() == min(max_entries, @windows.nodes_below())
+  claim result.windows.nodes_below() == min(max(max_entries, 0), @windows.nodes_below())
   claim result.is_copy_of(self)
   claim trie.keeps_the_commonest(@windows, result.windows)
   claim if trie.is_an_order(before) { trie.keeps_the_first_ties(@windows, result.windows, before) }

@@ -100,14 +100,14 @@ pub fn Prediction.followers(self) -> Map<Symbol, Int> {
 pub data Follower<Symbol: Owned> { symbol: Symbol, count: Int }
 
 // Up to `limit` followers, commonest first. Of two with the same count, the smaller symbol is
-// first.
+// first. A limit below 0 acts as 0.
 pub fn Prediction.best<Symbol: Key + Owned + Copy + Ordered>(
   self,
-  limit: Size,
+  limit: Int,
 ) -> List<Follower<Symbol>> {
   claim never panics
   claim terminates
-  claim @has_as_best(result, limit, (a, b) => a < b)
+  claim @has_as_best(result, max(limit, 0), (a, b) => a < b)
 
   @best_with(limit, (a, b) => a < b)
 }
@@ -116,28 +116,28 @@ pub fn Prediction.best<Symbol: Key + Owned + Copy + Ordered>(
 // so give each symbol a different one, or the result may depend on the order of past changes.
 pub fn Prediction.best_by<Symbol: Key + Owned + Copy, K: Ordered>(
   self,
-  limit: Size,
+  limit: Int,
   key: fn(Symbol) -> K,
 ) -> List<Follower<Symbol>> {
   claim never panics
   claim terminates
-  claim @has_as_best(result, limit, (a, b) => key(a) < key(b))
+  claim @has_as_best(result, max(limit, 0), (a, b) => key(a) < key(b))
 
   @best_with(limit, (a, b) => key(a) < key(b))
 }
 
 fn Prediction.best_with(
   self,
-  limit: Size,
+  limit: Int,
   before: fn(Symbol, Symbol) -> Bool,
 ) -> List<Follower<Symbol>> {
-  claim @has_as_best(result, limit, before)
+  claim @has_as_best(result, max(limit, 0), before)
 
   // The empty context is followed by the whole vocabulary, so this avoids sorting or copying it.
   // The heap has the best followers so far, with the worst of them on top.
   var kept = Heap<Candidate<Symbol>>()
   for symbol, child in @node.children {
-    invariant kept.size <= limit
+    invariant kept.size <= max(limit, 0)
     invariant every held in kept.items() {
       held.count == @count(held.symbol) and held.count > 0 and not _rest.has(held.symbol)
     }
@@ -148,7 +148,7 @@ fn Prediction.best_with(
       if @count(other) > 0
           and not _rest.has(other)
           and not (any held in kept.items() { held.symbol == other }) {
-        kept.size == limit and every held in kept.items() {
+        kept.size == max(limit, 0) and every held in kept.items() {
           not is_ahead(other, @count(other), held.symbol, held.count, before)
         }
       }

@@ -19,13 +19,13 @@ data Cutoff { tier: Tier, room: Int }
 // Returns a copy that has at most `budget` nodes below its root. Those keep their counts, which
 // still include the paths that went on to a dropped node. `before` settles ties, so that the copy
 // doesn't depend on the order in which paths were added and removed.
-internal fn Node.pruned(self, budget: Size, before: fn(Symbol, Symbol) -> Bool) -> Node<Symbol> {
+internal fn Node.pruned(self, budget: Int, before: fn(Symbol, Symbol) -> Bool) -> Node<Symbol> {
   proved require @is_shallow(0)
-  claim result.nodes_below() == min(budget, @nodes_below())
+  claim result.nodes_below() == min(max(budget, 0), @nodes_below())
   claim keeps_the_commonest(self, result)
   claim if is_an_order(before) { keeps_the_first_ties(self, result, before) }
 
-  var cutoff = @cutoff_for(budget)
+  var cutoff = @cutoff_for(max(budget, 0))
   @copy_down_to(edit cutoff, 0, before)
 }
 
@@ -44,15 +44,15 @@ pub fn Node.descendant_count(self) -> Int {
   count
 }
 
-fn Node.cutoff_for(self, budget: Size) -> Cutoff {
-  proved require @is_shallow(0)
+fn Node.cutoff_for(self, budget: Int) -> Cutoff {
+  proved require @is_shallow(0), budget >= 0
   claim result.room >= 0
   claim @nodes_above(result.tier, 0) + min(result.room, @nodes_in(result.tier, 0))
     == min(budget, @nodes_below())
 
   var census = Map<Tier, Int>()
   @count_tiers(edit census, 0)
-  var tiers = census.keys(), room: Int = budget
+  var tiers = census.keys(), room = budget
   tiers.sort_with((a, b) => a.outranks(b))
   proof {
     tiers_are_bounded(self, 0)
@@ -68,7 +68,7 @@ fn Node.cutoff_for(self, budget: Size) -> Cutoff {
       tiers_fit(self, tier, 0)
     }
 
-    if census[tier] > room { return Cutoff { tier, room } }
+    if census[tier] >= room { return Cutoff { tier, room } }
     room -= census[tier]
   }
 
