@@ -135,6 +135,17 @@ Each symbol that's added or removed touches up to `max_context + 1` entries. A l
 
 Loading a trie counts each different sequence once, however often it's held. All these times are from test/large.stet, which holds two such tries at once, and peaks at about 950 MB.
 
+### Depth
+Calls recurse as deep as the longest context that's held, and so does `==`. Nothing limits that, and running out of stack is a panic.
+
+| Build | Tested depth | A call has run out at |
+|-|-:|-:|
+| Native | 10,000 | 150,000 |
+| JavaScript | 1,000 | 5,000 |
+| Wasm | 1,000 | 2,000 |
+
+The last two are tested in node, and a browser may have less stack. A deeply nested symbol can use up the stack too, at any context length.
+
 ## What's proved
 **Counting**
 - A count is the number of places, inside the sequences that are held, where the symbol comes right after the context. So no context runs across two sequences. A context that's longer than `max_context` has no counts.
@@ -165,7 +176,7 @@ Loading a trie counts each different sequence once, however often it's held. All
 **Not panicking.** No call in the tables above panics, and nor does one on a `Pruned`, except in these ways:
 - You pass a `max_context` that's negative or above 2^56.
 - It runs out of memory.
-- It runs out of stack. Calls recurse as deep as the longest context that's held, and so does `==`. A depth of 10,000 is tested. By hand, adding, looking up, pruning, saving, loading and removing worked at 60,000. `pruned` panicked at 150,000, loading a forged copy at 300,000, and `add` at a million.
+- It runs out of stack, as described under Depth.
 - `entry_count` meets 2^63 entries, which no memory could hold. That's checked at run time.
 - Your key function panics, or code of yours that runs when a symbol is written or read.
 
@@ -186,5 +197,5 @@ Loading a trie counts each different sequence once, however often it's held. All
 - That saving succeeds unless a symbol is unwritable, and that the bytes are as FORMAT.md says.
 - That a trie loads as its sequences now read, after its symbols gain or drop a field.
 - Which refusal intact or forged bytes get.
-- The failures' messages, and running at full size: a million words in test/large.stet, and a deep context in test/deep.stet.
+- The failures' messages, and running at full size: a million words in test/large.stet, and a deep context in test/deep.stet and test/browser_depth.sh.
 - That falling back is quick, in test/lookup_time.stet, that pruning a deep trie to minimums is, in test/pruning_time.stet, and that loading many repeats or refusing a long context is, in test/load_time.stet. No test checks any other speed, or the memory.
