@@ -117,6 +117,34 @@ As long as its symbols can still be read, a trie loads as the one that you'd get
 
 The symbols' type isn't saved, so the wrong type may load without a refusal. A `Counts<Int>` that holds `[104, 105]` loads as a `Counts<Char>` that holds `['h', 'i']`.
 
+## Sharing a trie in a server
+**Don't keep a large trie in `shared_state`.** That copies the whole trie for each change, so that it can roll back after a panic. With a million symbols held, each add took about 0.2 s. Give it a port of your own, which edits it in place, so an add costs about what it does anywhere else:
+
+```stet
+import local/context_counts { Counts, Overflow }
+
+type Suggester { counts: Counts<Text> }
+
+fn Suggester.learn(edit self, session: [Text]) fails Overflow { @counts.add(session) }
+
+fn Suggester.suggest(self, history: [Text]) -> List<Text> {
+  next = @counts.lookup(history) else return []
+  next.best(3).map(guess => guess.symbol)
+}
+
+locked port Suggestions = Suggester { learn, suggest }
+
+fn main() {
+  // Start your server inside this block. Its tasks and cores can all call the port.
+  with Suggestions = Suggester { counts: Counts.new(3) } {
+    Suggestions.learn(["pull", "test", "commit"])
+    Console.print(Suggestions.suggest(["pull", "test"]).join(" "))
+  }
+}
+```
+
+That prints `commit`. **The cost is that a panic inside `learn` ends the whole process,** and not just that request, since nothing can roll the trie back. You then lose whatever you haven't saved. So do your own work before that call, and keep the context length within the tested depth below. An `Overflow` is only a failure, and changes nothing.
+
 ## Size and speed
 A `Counts` keeps one copy of each different sequence, since nothing less can tell for sure whether it was added. A `Pruned` doesn't.
 
@@ -198,4 +226,4 @@ The last two are tested in node, and a browser may have less stack. A deeply nes
 - That a trie loads as its sequences now read, after its symbols gain or drop a field.
 - Which refusal intact or forged bytes get.
 - The failures' messages, and running at full size: a million words in test/large.stet, and a deep context in test/deep.stet and test/browser_depth.sh.
-- That falling back is quick, in test/lookup_time.stet, that pruning a deep trie to minimums is, in test/pruning_time.stet, and that loading many repeats or refusing a long context is, in test/load_time.stet. No test checks any other speed, or the memory.
+- That falling back is quick, in test/lookup_time.stet, that pruning a deep trie to minimums is, in test/pruning_time.stet, that adding to a shared trie is, in test/sharing_time.stet, and that loading many repeats or refusing a long context is, in test/load_time.stet. No test checks any other speed, or the memory.

@@ -109,3 +109,9 @@ true true
 true true
 damaged
 TEXT
+
+# README.md's example of sharing a trie runs as it's shown.
+sed -n '/^## Sharing/,/^## Size/p' "$package/README.md" | sed '1,/^```stet/d; /^```/,$d' >src/main.stet
+rm -r saved
+release_and_run
+echo commit | diff - printed.txt
