@@ -16,7 +16,7 @@ prove() {
   cat >src/main.stet
   stet add "$package" local/context_counts >/dev/null 2>&1
   stet check --fix >/dev/null 2>&1
-  stet prove >proved.txt 2>&1 || status=1
+  stet prove --thorough >proved.txt 2>&1 || status=1
   echo "$1: $(tail -n 1 proved.txt)"
 }
 
@@ -92,6 +92,21 @@ fn main() {
   c.add([:home])
   Console.print("{load(c.to_bytes()) == c} {top(c.pruned_by(3, s => Int(s is :home)).to_bytes())}")
 }
+STET
+
+prove ties <<'STET'
+import local/context_counts { Counts, Pruned }
+
+fn by_halves(counts: Counts<Int>, a: Int, b: Int) -> Pruned<Int> {
+  claim result.entry_count() == min(9, counts.entry_count())
+  claim if a / 2 < b / 2 and counts.count([], a) == counts.count([], b) {
+    result.count([], a) > 0 or result.count([], b) == 0
+  }
+
+  counts.pruned_by(9, s => s / 2)
+}
+
+fn main() { Console.print("{by_halves(Counts<Int>.new(2), 1, 2).entry_count()}") }
 STET
 
 exit $status
