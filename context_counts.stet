@@ -8,6 +8,7 @@ import bytes { Anywhere, Bytes }
 import ./envelope
 import ./meaning { ending, total_count, total_evidence, total_symbols }
 import ./prediction
+import ./ranking
 import ./saving
 import ./trie { Node }
 import ./windowing
@@ -298,7 +299,7 @@ pub fn Counts.pruned<Symbol: Key + Owned + Copy + Ordered>(
   claim terminates
   claim result.is_copy_of(self)
   claim trie.keeps_the_commonest(@windows, result.windows)
-  claim result.entry_count() == min(max(max_entries, 0), @entry_count())
+  claim result.windows.nodes_below() == min(max(max_entries, 0), @windows.nodes_below())
   claim trie.keeps_the_first_ties(@windows, result.windows, (a, b) => a < b)
 
   @pruned_with(max_entries, (a, b) => a < b)
@@ -315,7 +316,7 @@ pub fn Counts.pruned_by<Symbol: Key + Owned + Copy, K: Ordered>(
   claim terminates
   claim result.is_copy_of(self)
   claim trie.keeps_the_commonest(@windows, result.windows)
-  claim result.entry_count() == min(max(max_entries, 0), @entry_count())
+  claim result.windows.nodes_below() == min(max(max_entries, 0), @windows.nodes_below())
   claim trie.keeps_the_first_ties(@windows, result.windows, (a, b) => key(a) < key(b))
 
   @pruned_with(max_entries, (a, b) => key(a) < key(b))
@@ -329,10 +330,13 @@ fn Counts.pruned_with(
   claim result.windows.nodes_below() == min(max(max_entries, 0), @windows.nodes_below())
   claim result.is_copy_of(self)
   claim trie.keeps_the_commonest(@windows, result.windows)
-  claim if trie.is_an_order(before) { trie.keeps_the_first_ties(@windows, result.windows, before) }
+  claim if ranking.is_an_order(before) {
+    trie.keeps_the_first_ties(@windows, result.windows, before)
+  }
 
   proof windows_are_shallow(self)
   proof endings_have_more_in_a_trie(self)
+  proof symbols_have_more_alone(self)
   windows = @windows.pruned(max_entries, before)
   proof endings_have_more_in_a_copy(@windows, windows)
   Pruned { max_context: @max_context, windows }

@@ -20,13 +20,18 @@ data Cutoff { tier: Tier, room: Int }
 // still include the paths that went on to a dropped node. `before` settles ties, so that the copy
 // doesn't depend on the order in which paths were added and removed.
 internal fn Node.pruned(self, budget: Int, before: fn(Symbol, Symbol) -> Bool) -> Node<Symbol> {
-  proved require @is_shallow(0)
+  proved require @is_shallow(0), @has_more_alone()
   claim result.nodes_below() == min(max(budget, 0), @nodes_below())
   claim keeps_the_commonest(self, result)
-  claim if is_an_order(before) { keeps_the_first_ties(self, result, before) }
+  claim if is_an_order(before) { keeps_the_first_ties(self, result, before) } by {
+    ranks_settle_ties(self, result, before)
+  }
 
   var cutoff = @cutoff_for(max(budget, 0))
-  @copy_down_to(edit cutoff, 0, before)
+
+  // A symbol is at least as common alone as in any entry, so these are all that can be in a tie.
+  ranking = Ranking.of(@symbols_down_to(cutoff.tier, 0), before)
+  @copy_down_to(edit cutoff, 0, ranking)
 }
 
 // The number of nodes below this one.
@@ -109,7 +114,7 @@ fn Node.copy_down_to(
   self,
   edit cutoff: Cutoff,
   depth: Int,
-  before: fn(Symbol, Symbol) -> Bool,
+  ranking: Ranking<Symbol>,
 ) -> Node<Symbol> {
   proved require @is_shallow(depth), cutoff.room >= 0
   decreases (1 << 48) - depth
@@ -122,14 +127,14 @@ fn Node.copy_down_to(
   claim is_cut_at(self, result, cutoff.tier, depth)
   claim cutoff.room == 0 or has_all_ties(self, result, cutoff.tier, depth)
   claim old cutoff.room > 0 or has_no_ties(self, result, cutoff.tier, depth)
-  claim has_first_ties(self, result, cutoff.tier, depth, before)
+  claim has_first_ties(self, result, cutoff.tier, depth, ranking)
 
   var candidates = @symbols_down_to(cutoff.tier, depth)
-  candidates.sort_with(before)
+  candidates.sort_by(symbol => ranking.rank(symbol))
   var children = Map<Symbol, Node<Symbol>>()
   proof candidates_have_it_all(self, candidates, cutoff.tier, depth)
   spec cut = Cut { whole: self, candidates, tier: cutoff.tier, depth, first_room: cutoff.room }
-  proof no_ties_yet(cut, children, before)
+  proof no_ties_yet(cut, children, ranking)
   for at, symbol in candidates {
     invariant cutoff.tier == old cutoff.tier
     invariant every key, kept in children { @is_cut_child(key, kept, cutoff.tier, depth) }
@@ -150,7 +155,7 @@ fn Node.copy_down_to(
         - cutoff.room
 
     // And it has gone to the first ties.
-    invariant cut.ties_so_far(children, at, cutoff.room, before)
+    invariant cut.ties_so_far(children, at, cutoff.room, ranking)
 
     spec (earlier, room) = (children, cutoff.room)
     child = @children[symbol]
@@ -159,15 +164,15 @@ fn Node.copy_down_to(
     proof descendants_rank_lower(child, cutoff.tier, depth + 1)
     if cutoff.tier == (Tier { count: child.count(), size: depth + 1 }) {
       if cutoff.room == 0 {
-        proof skipping_keeps_ties(cut, children, at, before)
+        proof skipping_keeps_ties(cut, children, at, ranking)
         continue
       }
 
       cutoff.room -= 1
     }
 
-    children[symbol] = child.copy_down_to(edit cutoff, depth + 1, before)
-    proof copying_keeps_ties(cut, earlier, children, at, room, cutoff.room, before)
+    children[symbol] = child.copy_down_to(edit cutoff, depth + 1, ranking)
+    proof copying_keeps_ties(cut, earlier, children, at, room, cutoff.room, ranking)
   }
 
   proof some_children_count_less(SpecMap.of(@children), children.entry_list())
@@ -178,7 +183,7 @@ fn Node.copy_down_to(
   pruned = Node { ended: @ended, continued: @continued, children }
   proof nodes_add_up(pruned, pruned.children.size)
   proof cut_children_make_a_cut(self, pruned, cutoff.tier, depth)
-  proof children_settle_ties(cut, pruned, cutoff.room, before)
+  proof children_settle_ties(cut, pruned, cutoff.room, ranking)
   pruned
 }
 
@@ -276,14 +281,11 @@ pub spec fn keeps_the_commonest<Symbol: Key + Owned + Copy>(
   }
 }
 
-// Whether a sort can go by `before`, as it can by `<` and can't by `<=`.
-pub spec fn is_an_order<Symbol: Key + Owned + Copy>(before: fn(Symbol, Symbol) -> Bool) -> Bool {
+// Whether no symbol has a higher count after some prefix than after the empty one.
+pub spec fn Node.has_more_alone(self) -> Bool {
   opaque
-  every a: Symbol {
-    every b: Symbol {
-      not (before(a, b) and before(b, a))
-        and every c: Symbol { not before(a, c) or before(a, b) or before(b, c) }
-    }
+  every prefix: List<Symbol> {
+    every symbol: Symbol { @going_on(prefix, symbol) <= @going_on([], symbol) }
   }
 }
 

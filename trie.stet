@@ -6,6 +6,8 @@
 
 part pruning, minimums, proofs/shape, proofs/budget, proofs/ties, proofs/planning
 
+import ./ranking { Ranking, is_an_order }
+
 // A node stands for the prefix that leads to it. `ended` counts the paths that stop there, and
 // `continued` those that go on to a child.
 pub type Node<Symbol: Key + Owned + Copy> {

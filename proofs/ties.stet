@@ -38,22 +38,32 @@ spec fn has_no_ties<Symbol: Key + Owned + Copy>(
   }
 }
 
+spec fn ranks_first<Symbol: Key + Owned + Copy>(
+  prefix: [Symbol],
+  symbol: Symbol,
+  other: [Symbol],
+  follower: Symbol,
+  ranking: Ranking<Symbol>,
+) -> Bool {
+  comes_first(prefix, symbol, other, follower, (a, b) => ranking.rank(a) < ranking.rank(b))
+}
+
 spec fn has_first_ties<Symbol: Key + Owned + Copy>(
   whole: Node<Symbol>,
   kept: Node<Symbol>,
   tier: Tier,
   depth: Int,
-  before: fn(Symbol, Symbol) -> Bool,
+  ranking: Ranking<Symbol>,
 ) -> Bool {
   opaque
-  not is_an_order(before) or every prefix: List<Symbol> {
+  every prefix: List<Symbol> {
     every symbol: Symbol {
       every other: List<Symbol> {
         every follower: Symbol {
           if whole.is_tie(prefix, symbol, tier, depth)
               and whole.is_tie(other, follower, tier, depth)
               and kept.going_on(prefix, symbol) > 0
-              and comes_first(other, follower, prefix, symbol, before) {
+              and ranks_first(other, follower, prefix, symbol, ranking) {
             kept.going_on(other, follower) > 0
           }
         }
@@ -104,14 +114,14 @@ spec fn Cut.ties_so_far(
   copied: Map<Symbol, Node<Symbol>>,
   at: Int,
   room: Int,
-  before: fn(Symbol, Symbol) -> Bool,
+  ranking: Ranking<Symbol>,
 ) -> Bool {
   opaque
   0 <= at <= @candidates.size
     and 0 <= room <= @first_room
     and (every key, kept in copied {
       @whole.children.get(key) is some(child)
-        and has_first_ties(child, kept, @tier, @depth + 1, before)
+        and has_first_ties(child, kept, @tier, @depth + 1, ranking)
     })
     and (every i in at..@candidates.size { not copied.has(@candidates[i]) })
     and (every i in 0..at {
@@ -131,20 +141,20 @@ spec fn Cut.ties_so_far(
 proof fn no_ties_yet<Symbol: Key + Owned + Copy>(
   cut: Cut<Symbol>,
   copied: Map<Symbol, Node<Symbol>>,
-  before: fn(Symbol, Symbol) -> Bool,
+  ranking: Ranking<Symbol>,
 ) {
   require copied.size == 0, cut.first_room >= 0
-  claim cut.ties_so_far(copied, 0, cut.first_room, before)
+  claim cut.ties_so_far(copied, 0, cut.first_room, ranking)
 }
 
 proof fn skipping_keeps_ties<Symbol: Key + Owned + Copy>(
   cut: Cut<Symbol>,
   copied: Map<Symbol, Node<Symbol>>,
   at: Int,
-  before: fn(Symbol, Symbol) -> Bool,
+  ranking: Ranking<Symbol>,
 ) {
-  require at < cut.candidates.size, cut.ties_so_far(copied, at, 0, before)
-  claim cut.ties_so_far(copied, at + 1, 0, before)
+  require at < cut.candidates.size, cut.ties_so_far(copied, at, 0, ranking)
+  claim cut.ties_so_far(copied, at + 1, 0, ranking)
 }
 
 proof fn copying_keeps_ties<Symbol: Key + Owned + Copy>(
@@ -154,20 +164,20 @@ proof fn copying_keeps_ties<Symbol: Key + Owned + Copy>(
   at: Int,
   room: Int,
   left: Int,
-  before: fn(Symbol, Symbol) -> Bool,
+  ranking: Ranking<Symbol>,
 ) {
   require 0 <= at < cut.candidates.size, cut.candidates.all_distinct(key => key), 0 <= left <= room
-  require cut.ties_so_far(earlier, at, room, before)
+  require cut.ties_so_far(earlier, at, room, ranking)
   require every key: Symbol {
     key == cut.candidates[at] or identical(copied.get(key), earlier.get(key))
   }
 
   require cut.whole.children.get(cut.candidates[at]) is some(child)
     and copied.get(cut.candidates[at]) is some(kept)
-    and has_first_ties(child, kept, cut.tier, cut.depth + 1, before)
+    and has_first_ties(child, kept, cut.tier, cut.depth + 1, ranking)
   require left == 0 or cut.whole.gave_all(copied, cut.candidates[at], cut.tier, cut.depth)
   require room > 0 or cut.whole.gave_none(copied, cut.candidates[at], cut.tier, cut.depth)
-  claim cut.ties_so_far(copied, at + 1, left, before)
+  claim cut.ties_so_far(copied, at + 1, left, ranking)
 }
 
 // What the child that leads to a tie says about whether it was kept.
@@ -195,23 +205,21 @@ proof fn children_settle_ties<Symbol: Key + Owned + Copy>(
   cut: Cut<Symbol>,
   kept: Node<Symbol>,
   room: Int,
-  before: fn(Symbol, Symbol) -> Bool,
+  ranking: Ranking<Symbol>,
 ) {
-  require if is_an_order(before) { cut.candidates.sorted(before) }
+  require cut.candidates.sorted((a, b) => ranking.rank(a) < ranking.rank(b))
   require every key: Symbol {
     cut.candidates.has(key) == cut.whole.child_reaches(key, cut.tier, cut.depth)
   }
 
-  require cut.ties_so_far(kept.children, cut.candidates.size, room, before)
+  require cut.ties_so_far(kept.children, cut.candidates.size, room, ranking)
   claim room == 0 or has_all_ties(cut.whole, kept, cut.tier, cut.depth)
   claim cut.first_room > 0 or has_no_ties(cut.whole, kept, cut.tier, cut.depth)
-  claim has_first_ties(cut.whole, kept, cut.tier, cut.depth, before)
+  claim has_first_ties(cut.whole, kept, cut.tier, cut.depth, ranking)
 
-  if is_an_order(before) {
-    // The candidates were sorted, so one that comes before another was copied earlier.
-    sorted_children_took_turns(cut, kept.children, room, before)
-    first_ties_are_kept(cut.whole, kept, cut.tier, cut.depth, before)
-  }
+  // The candidates were sorted, so one that comes before another was copied earlier.
+  sorted_children_took_turns(cut, kept.children, room, ranking)
+  first_ties_are_kept(cut.whole, kept, cut.tier, cut.depth, ranking)
 
   // Every candidate is done by now, and each tie is kept or dropped as its child says.
   prove every key in cut.candidates {
@@ -228,14 +236,14 @@ spec fn Node.took_turns(
   copied: Map<Symbol, Node<Symbol>>,
   tier: Tier,
   depth: Int,
-  before: fn(Symbol, Symbol) -> Bool,
+  ranking: Ranking<Symbol>,
 ) -> Bool {
   every key: Symbol {
     every earlier: Symbol {
       if @child_reaches(key, tier, depth)
           and @child_reaches(earlier, tier, depth)
           and earlier != key
-          and before(earlier, key) {
+          and ranking.rank(earlier) < ranking.rank(key) {
         @gave_none(copied, key, tier, depth) or @gave_all(copied, earlier, tier, depth)
       }
     }
@@ -246,15 +254,15 @@ proof fn sorted_children_took_turns<Symbol: Key + Owned + Copy>(
   cut: Cut<Symbol>,
   copied: Map<Symbol, Node<Symbol>>,
   room: Int,
-  before: fn(Symbol, Symbol) -> Bool,
+  ranking: Ranking<Symbol>,
 ) {
-  require cut.candidates.sorted(before)
+  require cut.candidates.sorted((a, b) => ranking.rank(a) < ranking.rank(b))
   require every key: Symbol {
     cut.candidates.has(key) == cut.whole.child_reaches(key, cut.tier, cut.depth)
   }
 
-  require cut.ties_so_far(copied, cut.candidates.size, room, before)
-  claim cut.whole.took_turns(copied, cut.tier, cut.depth, before)
+  require cut.ties_so_far(copied, cut.candidates.size, room, ranking)
+  claim cut.whole.took_turns(copied, cut.tier, cut.depth, ranking)
 }
 
 // Two ties are either under different children, or under one that settled them itself.
@@ -263,15 +271,15 @@ proof fn first_ties_are_kept<Symbol: Key + Owned + Copy>(
   kept: Node<Symbol>,
   tier: Tier,
   depth: Int,
-  before: fn(Symbol, Symbol) -> Bool,
+  ranking: Ranking<Symbol>,
 ) {
-  require is_an_order(before), whole.took_turns(kept.children, tier, depth, before)
+  require whole.took_turns(kept.children, tier, depth, ranking)
   require every key, copied in kept.children {
     whole.children.get(key) is some(child)
-      and has_first_ties(child, copied, tier, depth + 1, before)
+      and has_first_ties(child, copied, tier, depth + 1, ranking)
   }
 
-  claim has_first_ties(whole, kept, tier, depth, before)
+  claim has_first_ties(whole, kept, tier, depth, ranking)
 
   prove every prefix: List<Symbol> {
     every symbol: Symbol {
@@ -280,7 +288,7 @@ proof fn first_ties_are_kept<Symbol: Key + Owned + Copy>(
           if whole.is_tie(prefix, symbol, tier, depth)
               and whole.is_tie(other, follower, tier, depth)
               and kept.going_on(prefix, symbol) > 0
-              and comes_first(other, follower, prefix, symbol, before) {
+              and ranks_first(other, follower, prefix, symbol, ranking) {
             kept.going_on(other, follower) > 0
           }
         }
@@ -288,7 +296,7 @@ proof fn first_ties_are_kept<Symbol: Key + Owned + Copy>(
     }
   } by {
     // Proved in place, this takes a search that's too long for some symbol types.
-    an_earlier_tie_is_kept(whole, kept, tier, depth, before, prefix, symbol, other, follower)
+    an_earlier_tie_is_kept(whole, kept, tier, depth, ranking, prefix, symbol, other, follower)
   }
 }
 
@@ -297,21 +305,21 @@ proof fn an_earlier_tie_is_kept<Symbol: Key + Owned + Copy>(
   kept: Node<Symbol>,
   tier: Tier,
   depth: Int,
-  before: fn(Symbol, Symbol) -> Bool,
+  ranking: Ranking<Symbol>,
   prefix: List<Symbol>,
   symbol: Symbol,
   other: List<Symbol>,
   follower: Symbol,
 ) {
-  require is_an_order(before), whole.took_turns(kept.children, tier, depth, before)
+  require whole.took_turns(kept.children, tier, depth, ranking)
   require every key, copied in kept.children {
     whole.children.get(key) is some(child)
-      and has_first_ties(child, copied, tier, depth + 1, before)
+      and has_first_ties(child, copied, tier, depth + 1, ranking)
   }
 
   require prefix.size <= 1 << 48
   require whole.is_tie(prefix, symbol, tier, depth), whole.is_tie(other, follower, tier, depth)
-  require kept.going_on(prefix, symbol) > 0, comes_first(other, follower, prefix, symbol, before)
+  require kept.going_on(prefix, symbol) > 0, ranks_first(other, follower, prefix, symbol, ranking)
   claim kept.going_on(other, follower) > 0
 
   key = prefix.first() else symbol
@@ -323,7 +331,105 @@ proof fn an_earlier_tie_is_kept<Symbol: Key + Owned + Copy>(
     prove whole.gave_all(kept.children, earlier, tier, depth)
   } else if whole.children.get(key) is some(child) and kept.children.get(key) is some(copied) {
     // That child settled the two itself.
-    prove has_first_ties(child, copied, tier, depth + 1, before)
+    prove has_first_ties(child, copied, tier, depth + 1, ranking)
     prove copied.going_on(other[1..], follower) > 0
+  }
+}
+
+// Only these last lemmas speak of the caller's order. They may not be proved for an importer's key,
+// so cite them in a claim's `by`, and never in a step, which all that follows it would rest on.
+proof fn ranks_settle_ties<Symbol: Key + Owned + Copy>(
+  whole: Node<Symbol>,
+  kept: Node<Symbol>,
+  before: fn(Symbol, Symbol) -> Bool,
+) {
+  require whole.has_more_alone()
+  claim every tier: Tier {
+    every ranking: Ranking<Symbol> {
+      every symbols: List<Symbol> {
+        if is_cut_at(whole, kept, tier, 0)
+            and has_first_ties(whole, kept, tier, 0, ranking)
+            and (every key: Symbol { symbols.has(key) == whole.child_reaches(key, tier, 0) })
+            and ranking.follows(symbols, before) {
+          keeps_the_first_ties(whole, kept, before)
+        }
+      }
+    }
+  } by {
+    one_ranking_settles_ties(whole, kept, tier, ranking, symbols, before)
+  }
+}
+
+proof fn one_ranking_settles_ties<Symbol: Key + Owned + Copy>(
+  whole: Node<Symbol>,
+  kept: Node<Symbol>,
+  tier: Tier,
+  ranking: Ranking<Symbol>,
+  symbols: List<Symbol>,
+  before: fn(Symbol, Symbol) -> Bool,
+) {
+  require whole.has_more_alone(), ranking.follows(symbols, before)
+  require every key: Symbol { symbols.has(key) == whole.child_reaches(key, tier, 0) }
+  require is_cut_at(whole, kept, tier, 0), has_first_ties(whole, kept, tier, 0, ranking)
+  claim keeps_the_first_ties(whole, kept, before)
+
+  prove every prefix: List<Symbol> {
+    every symbol: Symbol {
+      every other: List<Symbol> {
+        every follower: Symbol {
+          if whole.is_tie(prefix, symbol, tier, 0)
+              and whole.is_tie(other, follower, tier, 0)
+              and comes_first(other, follower, prefix, symbol, before) {
+            ranks_first(other, follower, prefix, symbol, ranking)
+          }
+        }
+      }
+    }
+  } by {
+    a_tie_has_common_symbols(whole, prefix, symbol, tier)
+    a_tie_has_common_symbols(whole, other, follower, tier)
+    ranks_keep_the_order(other, follower, prefix, symbol, ranking, symbols, before)
+  }
+}
+
+proof fn a_tie_has_common_symbols<Symbol: Key + Owned + Copy>(
+  whole: Node<Symbol>,
+  prefix: List<Symbol>,
+  symbol: Symbol,
+  tier: Tier,
+) {
+  require whole.has_more_alone(), prefix.size <= 1 << 48
+  require 0 < tier.count <= whole.going_on(prefix, symbol), prefix.size < tier.size
+  decreases prefix.size
+  claim whole.child_reaches(symbol, tier, 0)
+  claim every key in prefix { whole.child_reaches(key, tier, 0) }
+
+  prove whole.going_on(prefix, symbol) <= whole.going_on([], symbol)
+
+  if prefix.last() is some(last) {
+    parent_has_more(whole, prefix, symbol)
+    a_tie_has_common_symbols(whole, prefix[..prefix.size - 1], last, tier)
+  }
+}
+
+proof fn ranks_keep_the_order<Symbol: Key + Owned + Copy>(
+  prefix: [Symbol],
+  symbol: Symbol,
+  other: [Symbol],
+  follower: Symbol,
+  ranking: Ranking<Symbol>,
+  symbols: List<Symbol>,
+  before: fn(Symbol, Symbol) -> Bool,
+) {
+  require ranking.follows(symbols, before)
+  require symbols.has(symbol), every key in prefix { symbols.has(key) }
+  require symbols.has(follower), every key in other { symbols.has(key) }
+  decreases prefix.size
+  claim if comes_first(prefix, symbol, other, follower, before) {
+    ranks_first(prefix, symbol, other, follower, ranking)
+  }
+
+  if prefix.size > 0 and other.size > 0 {
+    ranks_keep_the_order(prefix[1..], symbol, other[1..], follower, ranking, symbols, before)
   }
 }

@@ -120,6 +120,19 @@ proof fn endings_have_more_in_a_trie<Symbol: Key + Owned + Copy>(counts: Counts<
   }
 }
 
+// Why pruning need only rank the symbols that are common enough by themselves.
+proof fn symbols_have_more_alone<Symbol: Key + Owned + Copy>(counts: Counts<Symbol>) {
+  claim counts.windows.has_more_alone()
+
+  prove every context: List<Symbol> {
+    every symbol: Symbol {
+      counts.windows.going_on(context, symbol) <= counts.windows.going_on([], symbol)
+    }
+  } by {
+    meaning.ending_totals_more(counts.sequences, context, context.size, symbol)
+  }
+}
+
 // Pruning keeps that true, since an ending's entry outranks the longer one's.
 proof fn endings_have_more_in_a_copy<Symbol: Key + Owned + Copy>(
   whole: Node<Symbol>,
