@@ -19,6 +19,8 @@ pub proof fn ends_in_time<Symbol: Key + Owned + Copy>(node: Node<Symbol>, depth:
       prove node.going_past([symbol] + prefix) == 0
     }
 
+    // A path goes on to this child, so this node isn't at the greatest depth.
+    prove node.going_past([]) > 0
     ends_in_time(child, depth + 1)
   }
 }
