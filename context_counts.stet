@@ -106,7 +106,10 @@ pub fn Counts.merge(edit self, other: Counts<Symbol>) fails Overflow {
 
 fn Counts.add_all(edit self, more: Map<List<Symbol>, Int>) {
   proved require every _, times in more { times > 0 }
-  proved require not @would_overflow(more.values().sum(), total_symbols(more))
+  proved require not @would_overflow(
+    more.entry_list().sum(entry => entry.value),
+    total_symbols(more),
+  )
   claim @max_context == old @max_context
   claim every key: List<Symbol> {
     @times_held(key) == (old self).times_held(key) + (more.get(key) else 0)

@@ -3,6 +3,9 @@
 //
 // A function that has a `proved require` is `internal`, here and in windowing.stet. If it were
 // `pub`, each importer's release would have to prove this package again for its own symbol type.
+//
+// Keep calls of ordinary code, such as `Int.max_value()` or a Map's `values()`, out of a `proved
+// require` too. They can keep an importer's own guards from being proved under a `must` line.
 
 part pruning, minimums, proofs/shape, proofs/budget, proofs/ties, proofs/planning
 
@@ -15,7 +18,7 @@ pub type Node<Symbol: Key + Owned + Copy> {
   pub readonly continued: Int = 0,
   pub readonly children: Map<Symbol, Node<Symbol>> = Map(),
 }
-  claim @ended >= 0 and @continued >= 0 and @ended + @continued <= Int.max_value()
+  claim @ended >= 0 and @continued >= 0 and @ended + @continued < 1 << 63
   claim every _, child in @children { child.ended + child.continued > 0 }
   // The two are equal, except where children have been pruned.
   claim @continued >= @children.values().sum(child => child.ended + child.continued)
@@ -100,7 +103,7 @@ pub fn Node.is_within(self, other: Node<Symbol>) -> Bool {
 
 // Adds a path, the given number of times.
 internal fn Node.add(edit self, path: [Symbol], times: Int) {
-  proved require times > 0, @ended + @continued + times <= Int.max_value()
+  proved require times > 0, @ended + @continued + times < 1 << 63
   claim never panics except ["deep recursion"]
   decreases path.size
   claim terminates

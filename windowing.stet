@@ -14,7 +14,7 @@ internal fn add<Symbol: Key + Owned + Copy>(
   times: Int,
 ) {
   proved require times > 0
-  proved require windows.ended + windows.continued + times * sequence.size <= Int.max_value()
+  proved require windows.ended + windows.continued + times * sequence.size < 1 << 63
   claim has_gained(old windows, windows, sequence, max_context, sequence.size, times)
 
   for start in 0..sequence.size {

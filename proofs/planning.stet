@@ -19,10 +19,10 @@ spec fn Node.fits(self, plan: Plan, number: Int) -> Bool {
   decreases plan.size - number
 
   0 <= number < plan.size
-    and plan[number].size == @children.size
-    and every at in 0..@children.size {
+    and plan[number].size == @children.entry_list().size
+    and every at in 0..@children.entry_list().size {
       if plan[number][at] is some(next) {
-        next > number and @children.value_at(at).fits(plan, next)
+        next > number and @children.entry_list()[at].value.fits(plan, next)
       }
     }
 }
