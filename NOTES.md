@@ -1,7 +1,7 @@
 # Notes
 
 ## Open questions about the spec
-- **What should a minimum that's lower than an earlier one keep?** With minimums 3, 1 and a trie of "edit test commit", "pull test commit" and "pull test deploy", the ticket would keep "commit" twice after "test", and drop "commit" twice after the empty context, which breaks rule 4. It would also keep "test" once after "edit", and drop "edit" itself, which today's format can't save (rule 11). Taken as dropping just such entries too, so a phrase that was seen once still stays if each of its words was seen three times. Minimums that never fall aren't affected. The other choices are to refuse such a list, or to keep entries that are below their minimum.
+- **Does rule 10 have to cover a symbol type that has just one value?** With `()` or a variant of one case as its symbols, a program that has any claim still can't be released. Stet fails to prove this package again for those, and for `()` reports the same of its own `Map.find`. Such a trie can predict nothing, so it's taken as an exception, which README.md gives.
 
 ## Rules that must always hold
 1. A count is the number of times that the symbol came right after the context inside one of the sequences that I added and haven't removed. No context runs across two sequences.
@@ -13,7 +13,7 @@
 7. Every count in a pruned copy is a true one. A copy that's pruned to a budget fits it, drops no more than it has to, and drops the rarest first. The budget is in entries, where an entry is one symbol's count after one context.
 8. The best followers are the commonest ones, in order, with their true counts.
 9. No call panics, unless it runs out of memory or stack, or I give a context length that's below 0 or above 2^56. A budget or a number of best followers may be any integer. One below 0 acts as 0, and more than there are gives them all.
-10. If my program has no claims about this package, its release doesn't depend on this package's proofs, whatever my symbols are. If it never saves or loads, its symbols needn't be writable.
+10. This package's claims never stop the release of a program that claims nothing about it, apart from the open question above. A release does prove some of them again, which takes time, just when my program has any claim, or says `must only panic explicitly` and has a guard that takes a full proof. If it never saves or loads, its symbols needn't be writable.
 11. Loading what I saved gives something equal to it, with the same answers, in this release and in later ones. If I change the symbols' type and they can still be read, a trie loads as the one that I'd get by adding its sequences as they now read.
 12. The bytes depend only on what's held now and the context length, so equal tries give identical bytes, and so do equal pruned copies. A copy's bytes hold no sequences, and no symbol that occurs only in dropped entries.
 13. Any bytes are either refused or give a trie or copy that keeps every rule. Bytes that aren't ours, are cut short, have more after their end or have one byte changed are refused as damaged.
@@ -30,6 +30,6 @@
 - A minimum evidence below 1 acts as 1, since a context that nothing followed is never used.
 - Among entries with the same count, pruning to a budget keeps the shorter context first, and then the smaller symbols, compared from the oldest.
 - The last minimum count also serves for all longer contexts, and those for lengths above the context length are ignored. One below 1 acts as 1, and an empty list keeps everything.
-- Pruning to minimums costs no more than about what pruning to a budget of the same size does.
+- Pruning to minimums costs no more than about what pruning to a budget of the same size does, or about twice that if a minimum is lower than an earlier one.
 - Loading a trie costs about what adding each different sequence once does, however often it's held.
 - A pruned copy keeps the evidence of a context whose followers were all dropped. No lookup shows it, but it's saved, and `==` compares it.

@@ -215,11 +215,22 @@ The last two are tested in node, and a browser may have less stack. A deeply nes
 - The order of ties relies on `<` being a real order on your symbols or keys, which it isn't if a key is NaN.
 - They say nothing about a call that panics in one of the ways above.
 - They assume that Stet's standard library keeps its own claims.
-- Your release doesn't prove them again for your symbol type, unless a claim of your own relies on them. Then that search can fail. It does if the key that you give `pruned_by` interpolates, as `s => "{s}"` does, so put such a key in a named function. slow/importer_claims.sh tries six kinds of symbol, and a program that loads.
+
+### When your release proves them again
+Stet proves some of these claims again, for your symbols, in two cases:
+- Your program has any claim, even one that has nothing to do with this package.
+- It says `must only panic explicitly`, and has a guard that takes a full proof. That's one which `stet check` doesn't settle, as when the reason is inside a function that you call.
+
+The package can't prevent that. The first such release takes from several seconds to a few minutes, and Stet keeps the proofs for later ones. It's slowest if a key could panic or builds a Text.
+
+If you claim nothing about this package, those proofs shouldn't stop your release, whatever your key is. **The one known exception is a symbol type that has just one value,** such as `()`.
+
+If a claim of yours does rely on them, that search can fail. The order of ties isn't proved for a key that interpolates, as `s => "{s}"` does, so put such a key in a named function.
 
 ### What's only tested
 - Variants as symbols, against a plain model.
 - That a program which imports the package can be released, with five kinds of symbol, whether or not it saves them, in test/release.sh.
+- That an unrelated claim doesn't stop that, in test/unrelated_claim.sh. slow/unrelated_claims.sh tries six kinds of symbol and key, with such a claim and with the `must` line, and slow/importer_claims.sh tries claims that are about this package.
 - That two copies from the same budget or minimums are `==` if their tries are, and that later changes to a trie don't reach a copy.
 - That a saved copy loads as an equal one, that equal copies give identical bytes, and that dropped symbols leave no trace in them.
 - That saving succeeds unless a symbol is unwritable, and that the bytes are as FORMAT.md says.
