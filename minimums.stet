@@ -15,9 +15,8 @@ type Survivor<Symbol: Key + Owned + Copy> { node: read Node<Symbol>, depth: Int,
 
 // Returns a copy of the nodes that stay. They keep their counts, as they do in `pruned`.
 internal fn Node.pruned_to_minimums(self, minimums: [Int]) -> Node<Symbol> {
-  proved require @only_falls_need_endings(minimums)
   claim keeps_true_counts(self, result)
-  claim keeps_what_stays(self, result, minimums)
+  claim if @only_falls_need_endings(minimums) { keeps_what_stays(self, result, minimums) }
 
   @copy_planned(@plan_for(minimums), 0)
 }
@@ -25,13 +24,14 @@ internal fn Node.pruned_to_minimums(self, minimums: [Int]) -> Node<Symbol> {
 // This goes breadth first, so an ending is settled before the nodes that need it. Then one lookup
 // is enough for each node, however long its prefix is.
 fn Node.plan_for(self, minimums: [Int]) -> Plan {
-  proved require @only_falls_need_endings(minimums)
   claim never panics
   claim terminates
   claim @fits(result, 0)
   claim every prefix: List<Symbol> {
     every symbol: Symbol {
-      @is_planned(result, 0, prefix, symbol) == @stays(minimums, prefix, symbol)
+      if @only_falls_need_endings(minimums) {
+        @is_planned(result, 0, prefix, symbol) == @stays(minimums, prefix, symbol)
+      }
     }
   }
 

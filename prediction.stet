@@ -16,8 +16,9 @@ internal fn lookup<Symbol: Key + Owned + Copy>(
   history: [Symbol],
   min_evidence: Int,
 ) -> Prediction<Symbol>? {
-  proved require endings_have_more(windows)
-  claim is_right(result, windows, max_context, history, min_evidence)
+  claim if endings_have_more(windows) {
+    is_right(result, windows, max_context, history, min_evidence)
+  }
 
   // Each try walks down from the root. The endings of a usable context are usable too, so a binary
   // search will do. It starts with the longest ending, which is often the answer.
@@ -35,7 +36,7 @@ internal fn lookup<Symbol: Key + Owned + Copy>(
       low == 0
     }
 
-    invariant every size in high + 1..longest + 1 {
+    invariant not endings_have_more(windows) or every size in high + 1..longest + 1 {
       not is_usable(windows, history[history.size - size..], min_evidence)
     }
 
@@ -46,7 +47,10 @@ internal fn lookup<Symbol: Key + Owned + Copy>(
       low = context_size + 1
     } else {
       // This is why the longer endings can be skipped.
-      proof longer_is_unusable_too(windows, history, context_size, min_evidence)
+      proof if endings_have_more(windows) {
+        longer_is_unusable_too(windows, history, context_size, min_evidence)
+      }
+
       high = context_size - 1
     }
 

@@ -20,10 +20,12 @@ data Cutoff { tier: Tier, room: Int }
 // still include the paths that went on to a dropped node. `before` settles ties, so that the copy
 // doesn't depend on the order in which paths were added and removed.
 internal fn Node.pruned(self, budget: Int, before: fn(Symbol, Symbol) -> Bool) -> Node<Symbol> {
-  proved require @is_shallow(0), @has_more_alone()
+  proved require @is_shallow(0)
   claim result.nodes_below() == min(max(budget, 0), @nodes_below())
   claim keeps_the_commonest(self, result)
-  claim if is_an_order(before) { keeps_the_first_ties(self, result, before) } by {
+  claim if is_an_order(before) and @has_more_alone() {
+    keeps_the_first_ties(self, result, before)
+  } by {
     ranks_settle_ties(self, result, before)
   }
 

@@ -4,8 +4,9 @@
 // A function that has a `proved require` is `internal`, here and in windowing.stet. If it were
 // `pub`, each importer's release would have to prove this package again for its own symbol type.
 //
-// Keep calls of ordinary code, such as `Int.max_value()` or a Map's `values()`, out of a `proved
-// require` too. They can keep an importer's own guards from being proved under a `must` line.
+// A `proved require` also mustn't run ordinary code, or an importer's own guards may not be proved
+// under a `must` line. That rules out `Int.max_value()`, a Map's `values()`, and an `every` over
+// the type Symbol, which tests its `where`. Put such a condition in a `claim if` instead.
 
 part pruning, minimums, proofs/shape, proofs/budget, proofs/ties, proofs/planning
 

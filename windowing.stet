@@ -30,7 +30,8 @@ internal fn remove<Symbol: Key + Owned + Copy>(
   sequence: [Symbol],
   max_context: Size,
 ) {
-  proved require every path: List<Symbol> {
+  proved require every start in 0..sequence.size {
+    path = sequence[start..min(start + max_context + 1, sequence.size)]
     windows.copies_of(path) >= copies(sequence, max_context, path, sequence.size)
   }
 

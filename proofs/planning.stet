@@ -133,6 +133,11 @@ spec data Search<Symbol: Key + Owned + Copy> {
   paths: List<Prefix<Symbol>>,
 }
 
+// Whether the search may skip the endings when it does, as it may in any trie's windows.
+spec fn Search.is_exact(self) -> Bool {
+  not never_falls(@minimums) or @root.only_falls_need_endings(@minimums)
+}
+
 // Whether the path leads to that node.
 spec fn Node.has_at(self, path: [Symbol], node: Node<Symbol>) -> Bool {
   decreases path.size
@@ -148,7 +153,7 @@ spec fn Search.has_survivor(self, number: Int) -> Bool {
   survivor.depth == path.size
     and path.size <= number
     and @root.has_at(path, survivor.node)
-    and @root.prefix_stays(@minimums, path)
+    and (not @is_exact() or @root.prefix_stays(@minimums, path))
     and (never_falls(@minimums)
       or path.is_empty()
       or (0 <= survivor.ending < number and @paths[survivor.ending].symbols == path[1..]))
@@ -189,7 +194,6 @@ proof fn search_starts<Symbol: Key + Owned + Copy>(search: Search<Symbol>, plan:
 
 // Whether the next survivor's child should stay, in the terms that the code has at hand.
 proof fn child_is_judged<Symbol: Key + Owned + Copy>(search: Search<Symbol>, plan: Plan, at: Int) {
-  require search.root.only_falls_need_endings(search.minimums)
   require search.has_done(plan)
   require plan.size < search.survivors.size <= 1 << 48
 
@@ -203,6 +207,7 @@ proof fn child_is_judged<Symbol: Key + Owned + Copy>(search: Search<Symbol>, pla
   spec reaches = child.ended + child.continued >= minimum_for(search.minimums, parent.depth)
   claim if never_falls(search.minimums) or parent.depth == 0 {
     search.root.stays(search.minimums, path, symbol) == reaches
+      or (reaches and not search.is_exact())
   } else {
     0 <= parent.ending < plan.size
       and plan[parent.ending].size == search.survivors[parent.ending].node.children.size
@@ -255,6 +260,7 @@ proof fn row_is_right<Symbol: Key + Owned + Copy>(
   number: Int,
   symbol: Symbol,
 ) {
+  require search.is_exact()
   require search.has_done(plan), 0 <= number < plan.size <= search.survivors.size
 
   spec node = search.survivors[number].node
@@ -288,7 +294,7 @@ proof fn search_grows<Symbol: Key + Owned + Copy>(
   spec path = before.paths[plan.size].symbols
   spec symbol = node.children.key_at(at)
 
-  require before.root.stays(before.minimums, path, symbol)
+  require if before.is_exact() { before.root.stays(before.minimums, path, symbol) }
   require identical(after.root, before.root), identical(after.minimums, before.minimums)
   require after.survivors.size == size + 1, identical(after.survivors[..size], before.survivors)
   require identical(after.paths, before.paths + [Prefix { symbols: path + [symbol] }])
@@ -312,8 +318,10 @@ proof fn search_ends<Symbol: Key + Owned + Copy>(search: Search<Symbol>, plan: P
   claim search.root.fits(plan, 0) by { rows_fit(search, plan, 0) }
   claim every prefix: List<Symbol> {
     every symbol: Symbol {
-      search.root.is_planned(plan, 0, prefix, symbol)
-        == search.root.stays(search.minimums, prefix, symbol)
+      if search.is_exact() {
+        search.root.is_planned(plan, 0, prefix, symbol)
+          == search.root.stays(search.minimums, prefix, symbol)
+      }
     }
   } by {
     planned_if_it_stays(search, plan, 0, prefix, symbol)
@@ -343,6 +351,7 @@ proof fn planned_if_it_stays<Symbol: Key + Owned + Copy>(
   symbol: Symbol,
 ) {
   require search.has_done(plan), 0 <= number < plan.size, plan.size == search.survivors.size
+  require search.is_exact()
   decreases rest.size
 
   spec node = search.survivors[number].node
