@@ -404,8 +404,6 @@ proof fn a_tie_has_common_symbols<Symbol: Key + Owned + Copy>(
   claim whole.child_reaches(symbol, tier, 0)
   claim every key in prefix { whole.child_reaches(key, tier, 0) }
 
-  prove whole.going_on(prefix, symbol) <= whole.going_on([], symbol)
-
   if prefix.last() is some(last) {
     parent_has_more(whole, prefix, symbol)
     a_tie_has_common_symbols(whole, prefix[..prefix.size - 1], last, tier)
