@@ -169,8 +169,8 @@ Calls recurse as deep as the longest context that's held, and so does `==`. Noth
 | Build | Tested depth | A call has run out at |
 |-|-:|-:|
 | Native | 10,000 | 150,000 |
-| JavaScript | 1,000 | 5,000 |
-| Wasm | 1,000 | 2,000 |
+| JavaScript | 1,000 | 3,000 |
+| Wasm | 1,000 | 1,700 |
 
 The last two are tested in node, and a browser may have less stack. A deeply nested symbol can use up the stack too, at any context length.
 

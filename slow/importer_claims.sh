@@ -1,7 +1,7 @@
 #!/bin/sh
 # Proves a program whose own claims rely on this package's, which Stet then proves again for that
 # program's symbol type. A proof that takes a long search for Int or Text may be lost for another.
-# Run it from the package's folder after changing a proof. It takes a minute or two.
+# Run it from the package's folder after changing a proof. It takes a few minutes.
 set -eu
 
 package=$PWD
