@@ -21,6 +21,15 @@ test "a context never runs across two sequences" {
   expect counts.count(words("b c"), "d") == 0
 }
 
+test "an empty sequence is held and saved, but adds no counts and leaves no trace in a copy" {
+  (counts, fresh) = (of_lines(2, ["", ""]), of_lines(2, []))
+  expect (counts.sequence_count, counts.symbol_count(), counts.entry_count()) == (2, 0, 0)
+  expect counts.lookup(words(each("", "a", "a b")), each(0, 1)) is none
+  expect counts != fresh and counts.to_bytes() != fresh.to_bytes()
+  expect counts.pruned(9) == fresh.pruned(9)
+  expect counts.pruned(9).to_bytes() == fresh.pruned(9).to_bytes()
+}
+
 test "the chosen length can be 0, or as large as a size can be" {
   expect of_lines(0, ["a b a"]).count([], "a") == 2
   expect of_lines(0, ["a b a"]).count(words("a"), "b") == 0

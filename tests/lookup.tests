@@ -1,4 +1,4 @@
-import ./helpers { answer_of, of_lines, of_model, words }
+import ./helpers { answer_of, of_lines, of_model, sessions, words }
 import ./model { MaxContext, Model, Screen, Sequences, all_contexts }
 
 test "a lookup falls back until it has enough evidence" {
@@ -25,6 +25,17 @@ test "the end of a sequence isn't evidence" {
 test "there's no answer if even the empty context has too little evidence" {
   expect of_lines(2, ["a b c"]).lookup(words("a b"), 4) is none
   expect of_lines(2, [""]).lookup([], each(0, 1)) is none
+}
+
+test "the minimum evidence can be any Int" {
+  counts = sessions()
+  (history, min_evidence) =
+    each(("test commit", -1), ("test commit", Int.min_value()), ("pull test", 9))
+  next = counts.lookup(words(history), min_evidence) else panic("no answer")
+  expect next.context_size == 0 and next.evidence() == 9
+  expect next.followers()
+    == Map.of_pairs([("test", 3), ("commit", 2), ("pull", 2), ("deploy", 1), ("edit", 1)])
+  expect counts.lookup(words("pull test"), each(10, Int.max_value())) is none
 }
 
 type MinEvidence = Int where 0 <= it <= 6

@@ -1,3 +1,4 @@
+import context_counts { Counts, Pruned }
 import ./helpers { answer_of, numbers, of_lines, of_model, of_model_as_numbers, sessions, words }
 import ./model { Answer, MaxContext, Model, Screen, Sequences, all_contexts }
 
@@ -94,6 +95,21 @@ test "with no key, every budget is filled with the model's first entries" (
 test "ties go by the key, even where the symbols have an order of their own" {
   small = of_lines(0, ["aa b ccc"]).pruned_by(1, word => -word.size)
   expect small.count([], "ccc") == 1 and small.entry_count() == 1
+}
+
+test "a key settles ties between longer entries too, from their oldest symbols" {
+  var counts = Counts<Int>.new(1)
+  for sequence in [[1, 2], [1, 3], [2, 1]] { counts.add(sequence) }
+  expect_pairs(counts.pruned(4), [(1, 2)])
+  expect_pairs(counts.pruned_by(4, symbol => -symbol), [(2, 1)])
+  expect_pairs(counts.pruned_by(5, symbol => -symbol), [(2, 1), (1, 3)])
+}
+
+// Expects the symbols 1, 2 and 3, and just these pairs of a context and its follower.
+fn expect_pairs(small: Pruned<Int>, pairs: [(Int, Int)]) {
+  expect [1, 2, 3].map(symbol => small.count([], symbol)) == [3, 2, 1]
+  expect pairs.all(((context, symbol)) => small.count([context], symbol) == 1)
+  expect small.entry_count() == 3 + pairs.size
 }
 
 test "a key that's the same for every symbol still fills the budget with the commonest" (

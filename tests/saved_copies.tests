@@ -19,6 +19,17 @@ test "dropped symbols leave no trace in the bytes" {
   expect other.pruned(5).to_bytes() == sessions().pruned(5).to_bytes()
 }
 
+test "the evidence of a context with no followers left is compared and saved, but not shown" {
+  (one, other) = (of_lines(1, ["a b", "a c"]).pruned(1), of_lines(1, ["a b", "c a"]).pruned(1))
+  for found in [one.lookup(words("a")), other.lookup(words("a"))] {
+    next = found else panic("no answer")
+    expect next.context_size == 0 and next.evidence() == 4
+    expect next.followers() == Map.of_pairs([("a", 2)])
+  }
+
+  expect one != other and one.to_bytes() != other.to_bytes()
+}
+
 test "a copy with no entries loads" {
   small = each(sessions(), Counts<Text>.new(1 << 56)).pruned(0)
   loaded = load(small.to_bytes())
@@ -64,6 +75,14 @@ test "only a sound trie or copy is the wrong kind" {
   expect Counts<Text>.from_bytes(sessions().pruned(5).to_bytes()) fails :wrong_kind
   expect load(forge_trie(2, [("a", 0)])) fails :damaged
   expect Counts<Text>.from_bytes(forge_copy(2, 1, [("a", 0, 0)])) fails :damaged
+}
+
+test "a context that's too long is refused before the wrong kind is" {
+  (saved_trie, saved_copy) = (sessions().to_bytes(), sessions().pruned(5).to_bytes())
+  expect Pruned<Text>.from_bytes(saved_trie, max_context: 1) fails :context_too_long
+  expect Pruned<Text>.from_bytes(saved_trie, max_context: 2) fails :wrong_kind
+  expect Counts<Text>.from_bytes(saved_copy, max_context: 1) fails :context_too_long
+  expect Counts<Text>.from_bytes(saved_copy, max_context: 2) fails :wrong_kind
 }
 
 test "a copy in the next version is newer" {

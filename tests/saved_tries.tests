@@ -85,6 +85,21 @@ test "a context length is accepted up to the limit, and is kept" {
   expect Counts<Text>.from_bytes(saved, max_context: 1) fails :context_too_long
 }
 
+test "a newer format is refused first, then a context that's too long, and then unsound contents" {
+  unsound = forge_trie(2, [("a", 0)])
+  newer = forge('T', 2, body_of(unsound), version: 2)
+  expect Counts<Text>.from_bytes(newer, max_context: 1) fails :newer_format
+  expect Counts<Text>.from_bytes(unsound, max_context: 1) fails :context_too_long
+  expect Counts<Text>.from_bytes(unsound, max_context: 2) fails :damaged
+}
+
+test "rows that are out of order load, and are saved in order" {
+  forged = forge_trie(1, [("b a", 1), ("a b", 2)])
+  real = of_lines(1, ["b a", "a b", "a b"])
+  expect load(forged) == real
+  expect load(forged).to_bytes() == real.to_bytes() and real.to_bytes() != forged
+}
+
 test "a sequence that's held 2^62 times is only counted once" {
   var counts = of_lines(1, ["a"])
   for _ in 0..62 { counts.merge(counts) }
