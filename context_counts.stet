@@ -6,7 +6,8 @@ part proofs/totals
 
 import bytes { Anywhere, Bytes }
 import ./envelope
-import ./meaning { ending, total_count, total_evidence, total_symbols }
+import ./limits { fits_an_int, max_list_size }
+import ./meaning { ending, total_count, total_evidence, total_sequences, total_symbols }
 import ./prediction
 import ./ranking
 import ./saving
@@ -29,7 +30,7 @@ pub type Counts<Symbol: Key + Owned + Copy> {
   windows: Node<Symbol>,
 }
   claim every _, times in @sequences { times > 0 }
-  claim @sequence_count == @sequences.values().sum()
+  claim @sequence_count == total_sequences(@sequences)
   // Every number in the trie is determined by the sequences that are held.
   claim @windows.ended + @windows.continued == total_symbols(@sequences)
   claim every path: List<Symbol> {
@@ -106,10 +107,7 @@ pub fn Counts.merge(edit self, other: Counts<Symbol>) fails Overflow {
 
 fn Counts.add_all(edit self, more: Map<List<Symbol>, Int>) {
   proved require every _, times in more { times > 0 }
-  proved require not @would_overflow(
-    more.entry_list().sum(entry => entry.value),
-    total_symbols(more),
-  )
+  proved require not @would_overflow(total_sequences(more), total_symbols(more))
   claim @max_context == old @max_context
   claim every key: List<Symbol> {
     @times_held(key) == (old self).times_held(key) + (more.get(key) else 0)
@@ -118,7 +116,7 @@ fn Counts.add_all(edit self, more: Map<List<Symbol>, Int>) {
   for sequence, times in more {
     // What's held and what's still to come add up to the totals that were found to fit.
     invariant @sequence_count + _rest.entry_list().sum(entry => entry.value)
-      == old @sequence_count + more.values().sum()
+      == old @sequence_count + total_sequences(more)
     invariant total_symbols(@sequences)
         + _rest.entry_list().sum(entry => entry.value * entry.key.size)
       == total_symbols(old @sequences) + total_symbols(more)
@@ -128,6 +126,11 @@ fn Counts.add_all(edit self, more: Map<List<Symbol>, Int>) {
         == (old self).times_held(key) + (more.get(key) else 0)
     }
 
+    // Workaround (no long search): this says why the sequence fits.
+    prove every entry in more.entry_list() { entry.value > 0 and entry.value * entry.key.size >= 0 }
+    prove @sequence_count + times <= old @sequence_count + total_sequences(more)
+    prove total_symbols(@sequences) + times * sequence.size
+      <= total_symbols(old @sequences) + total_symbols(more)
     @add_times(sequence, times)
   }
 }
@@ -302,6 +305,8 @@ pub fn Counts.pruned<Symbol: Key + Owned + Copy + Ordered>(
   claim terminates
   claim result.is_copy_of(self)
   claim trie.keeps_the_commonest(@windows, result.windows)
+
+  // Workaround (no entry_count in a claim): nodes_below is the number of entries.
   claim result.windows.nodes_below() == min(max(max_entries, 0), @windows.nodes_below())
   claim trie.keeps_the_first_ties(@windows, result.windows, (a, b) => a < b)
 
@@ -319,6 +324,8 @@ pub fn Counts.pruned_by<Symbol: Key + Owned + Copy, K: Ordered>(
   claim terminates
   claim result.is_copy_of(self)
   claim trie.keeps_the_commonest(@windows, result.windows)
+
+  // Workaround (no entry_count in a claim): nodes_below is the number of entries.
   claim result.windows.nodes_below() == min(max(max_entries, 0), @windows.nodes_below())
   claim trie.keeps_the_first_ties(@windows, result.windows, (a, b) => key(a) < key(b))
 
@@ -330,6 +337,7 @@ fn Counts.pruned_with(
   max_entries: Int,
   before: fn(Symbol, Symbol) -> Bool,
 ) -> Pruned<Symbol> {
+  // Workaround (no entry_count in a claim): nodes_below is the number of entries.
   claim result.windows.nodes_below() == min(max(max_entries, 0), @windows.nodes_below())
   claim result.is_copy_of(self)
   claim trie.keeps_the_commonest(@windows, result.windows)
@@ -453,7 +461,7 @@ spec fn holds_more<Symbol: Key + Owned + Copy>(
 }
 
 spec fn Counts.would_overflow(self, more_sequences: Int, more_symbols: Int) -> Bool {
-  max(@sequence_count + more_sequences, total_symbols(@sequences) + more_symbols) >= 1 << 63
+  not fits_an_int(max(@sequence_count + more_sequences, total_symbols(@sequences) + more_symbols))
 }
 
 spec fn Counts.is_saved_as<Symbol: Key + Owned + Copy + Bytes<Anywhere>>(

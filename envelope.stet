@@ -2,6 +2,7 @@
 // format has to keep this layout, or earlier releases would report its bytes as damaged.
 
 import crc
+import ./limits { max_list_size }
 
 const magic = "CtxC"
 const version: u32 = 1
@@ -57,7 +58,7 @@ pub fn unwrap(saved: [u8]) -> [u8] fails LoadError {
 // The claims above are written in terms of these definitions, which are never compiled.
 
 pub spec fn is_intact(saved: [u8]) -> Bool {
-  20 <= saved.size <= 1 << 48
+  20 <= saved.size <= max_list_size
     and saved[..4] == "CtxC".bytes
     and saved.load_le64(8) == saved.size - 20
     and saved.load_le32(saved.size - 4) == crc.crc32_of(0, saved[..saved.size - 4])

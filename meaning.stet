@@ -58,6 +58,11 @@ pub spec fn total_count<Symbol: Key + Owned + Copy>(
     .sum(entry => entry.value * times_followed(entry.key, context, symbol, entry.key.size))
 }
 
+// Workaround (no code in a requirement): this can't be `held.values().sum()`.
+pub spec fn total_sequences<Symbol: Key + Owned + Copy>(held: Map<List<Symbol>, Int>) -> Int {
+  held.entry_list().sum(entry => entry.value)
+}
+
 pub spec fn total_symbols<Symbol: Key + Owned + Copy>(held: Map<List<Symbol>, Int>) -> Int {
   held.entry_list().sum(entry => entry.value * entry.key.size)
 }

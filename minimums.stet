@@ -14,8 +14,10 @@ type Plan = List<List<Int?>>
 type Survivor<Symbol: Key + Owned + Copy> { node: read Node<Symbol>, depth: Int, ending: Int }
 
 // Returns a copy of the nodes that stay. They keep their counts, as they do in `pruned`.
-internal fn Node.pruned_to_minimums(self, minimums: [Int]) -> Node<Symbol> {
+pub fn Node.pruned_to_minimums(self, minimums: [Int]) -> Node<Symbol> {
   claim keeps_true_counts(self, result)
+
+  // Workaround (no code in a requirement): every trie's windows meet this condition.
   claim if @only_falls_need_endings(minimums) { keeps_what_stays(self, result, minimums) }
 
   @copy_planned(@plan_for(minimums), 0)
@@ -27,6 +29,8 @@ fn Node.plan_for(self, minimums: [Int]) -> Plan {
   claim never panics
   claim terminates
   claim @fits(result, 0)
+
+  // Workaround (no code in a requirement): every trie's windows meet the condition inside this.
   claim every prefix: List<Symbol> {
     every symbol: Symbol {
       if @only_falls_need_endings(minimums) {
@@ -46,7 +50,7 @@ fn Node.plan_for(self, minimums: [Int]) -> Plan {
   while plan.size < survivors.size {
     invariant (Search { root: self, minimums, survivors, paths }).has_done(plan)
     invariant plan.size <= survivors.size
-    decreases (1 << 48) - plan.size
+    decreases max_list_size - plan.size
 
     Survivor { node, depth, ending } = survivors[plan.size]
     minimum = minimums.get(depth) else minimums.last() else 1

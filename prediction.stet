@@ -10,12 +10,13 @@ pub type Prediction<Symbol: Key + Owned + Copy> {
   node: read Node<Symbol>,
 }
 
-internal fn lookup<Symbol: Key + Owned + Copy>(
+pub fn lookup<Symbol: Key + Owned + Copy>(
   windows: Node<Symbol>,
   max_context: Size,
   history: [Symbol],
   min_evidence: Int,
 ) -> Prediction<Symbol>? {
+  // Workaround (no code in a requirement): every caller meets this condition.
   claim if endings_have_more(windows) {
     is_right(result, windows, max_context, history, min_evidence)
   }

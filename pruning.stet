@@ -19,10 +19,14 @@ data Cutoff { tier: Tier, room: Int }
 // Returns a copy that has at most `budget` nodes below its root. Those keep their counts, which
 // still include the paths that went on to a dropped node. `before` settles ties, so that the copy
 // doesn't depend on the order in which paths were added and removed.
+// Workaround (not pub): it has a `proved require`.
 internal fn Node.pruned(self, budget: Int, before: fn(Symbol, Symbol) -> Bool) -> Node<Symbol> {
   proved require @is_shallow(0)
   claim result.nodes_below() == min(max(budget, 0), @nodes_below())
   claim keeps_the_commonest(self, result)
+
+  // Workaround (no code in a requirement): every trie's windows meet the second condition.
+  // Workaround (no key in a step): the lemma is cited here, and not in the body.
   claim if is_an_order(before) and @has_more_alone() {
     keeps_the_first_ties(self, result, before)
   } by {
@@ -88,7 +92,7 @@ fn Node.cutoff_for(self, budget: Int) -> Cutoff {
 // Here and below, `depth` is the size of this node's prefix.
 fn Node.count_tiers(self, edit census: Map<Tier, Int>, depth: Int) {
   proved require @is_shallow(depth)
-  decreases (1 << 48) - depth
+  decreases max_list_size - depth
   claim never panics except ["deep recursion"]
   claim terminates
   claim every tier: Tier {
@@ -119,7 +123,7 @@ fn Node.copy_down_to(
   ranking: Ranking<Symbol>,
 ) -> Node<Symbol> {
   proved require @is_shallow(depth), cutoff.room >= 0
-  decreases (1 << 48) - depth
+  decreases max_list_size - depth
   claim never panics except ["deep recursion"]
   claim terminates
   claim cutoff.room == max(old cutoff.room - @nodes_in(cutoff.tier, depth), 0)

@@ -1,6 +1,7 @@
-// Turns a caller's order of symbols into numbers, so that the code which builds nodes never runs
-// their key. An importer with any claim may have to prove that code again, and a proof that speaks
-// of a key is lost if that key could panic or run out of memory.
+// Turns a caller's order of symbols into numbers.
+//
+// Workaround (no key in a step): this module is here so that the code which builds nodes never runs
+// a caller's key.
 
 pub type Ranking<Symbol: Key + Owned + Copy> { ranks: Map<Symbol, Int> }
 

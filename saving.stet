@@ -6,7 +6,8 @@ part proofs/reloading
 
 import bytes { Anywhere, Bytes }
 import ./envelope { LoadError }
-import ./meaning { total_symbols }
+import ./limits { fits_an_int }
+import ./meaning { total_sequences, total_symbols }
 import ./trie { Node }
 
 const trie_kind: u8 = 'T'
@@ -206,7 +207,7 @@ fn totals_fit<Symbol: Key + Owned + Copy>(sequences: Map<List<Symbol>, Int>) -> 
   for sequence, times in sequences {
     invariant sequence_count >= 0 and symbol_count >= 0
     invariant sequence_count + _rest.entry_list().sum(entry => entry.value)
-      == sequences.values().sum()
+      == total_sequences(sequences)
     invariant symbol_count + _rest.entry_list().sum(entry => entry.value * entry.key.size)
       == total_symbols(sequences)
 
@@ -282,7 +283,7 @@ fn read_followers<Symbol: Key + Owned + Copy + Bytes<Anywhere>>(
 
 spec fn can_be_held<Symbol: Key + Owned + Copy>(sequences: Map<List<Symbol>, Int>) -> Bool {
   (every _, times in sequences { times > 0 })
-    and max(sequences.values().sum(), total_symbols(sequences)) < 1 << 63
+    and fits_an_int(max(total_sequences(sequences), total_symbols(sequences)))
 }
 
 spec fn is_sound_copy<Symbol: Key + Owned + Copy>(root: Node<Symbol>, max_context: Int) -> Bool {

@@ -1,15 +1,9 @@
 // A bag of paths, which are lists of symbols. Paths that start the same way share their nodes, so
 // the bag can say at once how many start with a given prefix, and how those go on.
-//
-// A function that has a `proved require` is `internal`, here and in windowing.stet. If it were
-// `pub`, each importer's release would have to prove this package again for its own symbol type.
-//
-// A `proved require` also mustn't run ordinary code, or an importer's own guards may not be proved
-// under a `must` line. That rules out `Int.max_value()`, a Map's `values()`, and an `every` over
-// the type Symbol, which tests its `where`. Put such a condition in a `claim if` instead.
 
 part pruning, minimums, proofs/shape, proofs/budget, proofs/ties, proofs/planning
 
+import ./limits { fits_an_int, max_list_size }
 import ./ranking { Ranking, is_an_order }
 
 // A node stands for the prefix that leads to it. `ended` counts the paths that stop there, and
@@ -19,7 +13,7 @@ pub type Node<Symbol: Key + Owned + Copy> {
   pub readonly continued: Int = 0,
   pub readonly children: Map<Symbol, Node<Symbol>> = Map(),
 }
-  claim @ended >= 0 and @continued >= 0 and @ended + @continued < 1 << 63
+  claim @ended >= 0 and @continued >= 0 and fits_an_int(@ended + @continued)
   claim every _, child in @children { child.ended + child.continued > 0 }
   // The two are equal, except where children have been pruned.
   claim @continued >= @children.values().sum(child => child.ended + child.continued)
@@ -103,8 +97,9 @@ pub fn Node.is_within(self, other: Node<Symbol>) -> Bool {
 }
 
 // Adds a path, the given number of times.
+// Workaround (not pub): it has a `proved require`.
 internal fn Node.add(edit self, path: [Symbol], times: Int) {
-  proved require times > 0, @ended + @continued + times < 1 << 63
+  proved require times > 0, fits_an_int(@ended + @continued + times)
   claim never panics except ["deep recursion"]
   decreases path.size
   claim terminates
@@ -124,6 +119,7 @@ internal fn Node.add(edit self, path: [Symbol], times: Int) {
 
 // Removes a path that the bag holds. A node that no path reaches any more is dropped, so that the
 // bag is the same as one that never had the path.
+// Workaround (not pub): it has a `proved require`.
 internal fn Node.remove(edit self, path: [Symbol]) {
   proved require @copies_of(path) > 0
   claim never panics except ["deep recursion"]
@@ -211,7 +207,7 @@ spec fn Node.prefixes_before(self, end: Int) -> [Prefix<Symbol>] {
 
 // Whether no prefix is longer than a List can be, where `depth` is the size of this node's.
 pub spec fn Node.is_shallow(self, depth: Int) -> Bool {
-  0 <= depth <= 1 << 48 and every _, child in @children { child.is_shallow(depth + 1) }
+  0 <= depth <= max_list_size and every _, child in @children { child.is_shallow(depth + 1) }
 }
 
 // Whether no prefix that's longer than `size` has a follower.

@@ -4,9 +4,11 @@
 // with a context and a symbol are the places where that symbol followed it. A window is cut short
 // at the end of its sequence, so that no context runs into the next one.
 
+import ./limits { fits_an_int }
 import ./meaning { times_continued, times_followed }
 import ./trie { Node }
 
+// Workaround (not pub): it has a `proved require`.
 internal fn add<Symbol: Key + Owned + Copy>(
   edit windows: Node<Symbol>,
   sequence: [Symbol],
@@ -14,7 +16,7 @@ internal fn add<Symbol: Key + Owned + Copy>(
   times: Int,
 ) {
   proved require times > 0
-  proved require windows.ended + windows.continued + times * sequence.size < 1 << 63
+  proved require fits_an_int(windows.ended + windows.continued + times * sequence.size)
   claim has_gained(old windows, windows, sequence, max_context, sequence.size, times)
 
   for start in 0..sequence.size {
@@ -25,13 +27,14 @@ internal fn add<Symbol: Key + Owned + Copy>(
   }
 }
 
+// Workaround (not pub): it has a `proved require`.
 internal fn remove<Symbol: Key + Owned + Copy>(
   edit windows: Node<Symbol>,
   sequence: [Symbol],
   max_context: Size,
 ) {
   proved require every start in 0..sequence.size {
-    path = sequence[start..min(start + max_context + 1, sequence.size)]
+    path = window_at(sequence, start, max_context)
     windows.copies_of(path) >= copies(sequence, max_context, path, sequence.size)
   }
 
@@ -56,6 +59,16 @@ fn window<Symbol>(sequence: [Symbol], start: Size, max_context: Size) -> [Symbol
   sequence[start..min(start + max_context + 1, sequence.size)]
 }
 
+// The claims above are written in terms of these definitions, which are never compiled.
+
+// The window that starts here, stated apart from `window` so that the claims check that too.
+// Workaround (no code in a requirement): `remove` has to require this, and not `window`.
+spec fn window_at<Symbol>(sequence: [Symbol], start: Int, max_context: Int) -> [Symbol] {
+  require 0 <= start < sequence.size, max_context >= 0
+
+  sequence[start..min(start + max_context + 1, sequence.size)]
+}
+
 // How many of the windows that start before `end` are exactly this path.
 pub spec fn copies<Symbol: Key + Owned + Copy>(
   sequence: [Symbol],
@@ -68,9 +81,7 @@ pub spec fn copies<Symbol: Key + Owned + Copy>(
   if end <= 0 { return 0 }
   start = end - 1
   copies(sequence, max_context, path, start) + Int(
-    max_context >= 0
-      and start < sequence.size
-      and path == sequence[start..min(start + max_context + 1, sequence.size)]
+    max_context >= 0 and start < sequence.size and path == window_at(sequence, start, max_context)
   )
 }
 

@@ -5,20 +5,20 @@ part of trie
 
 // How many nodes below this one are in the tier. No tree goes deeper than this looks.
 spec fn Node.nodes_in(self, tier: Tier, depth: Int) -> Int {
-  decreases (1 << 48) - depth
+  decreases max_list_size - depth
   claim result >= 0
 
-  if depth >= 1 << 48 { return 0 }
+  if depth >= max_list_size { return 0 }
   @children.entry_list()
     .sum(entry => Int(entry.value.is_in(tier, depth + 1)) + entry.value.nodes_in(tier, depth + 1))
 }
 
 // How many of them outrank it.
 spec fn Node.nodes_above(self, tier: Tier, depth: Int) -> Int {
-  decreases (1 << 48) - depth
+  decreases max_list_size - depth
   claim result >= 0
 
-  if depth >= 1 << 48 { return 0 }
+  if depth >= max_list_size { return 0 }
   @children.entry_list().sum(
     entry => Int(entry.value.is_over(tier, depth + 1)) + entry.value.nodes_above(tier, depth + 1)
   )
@@ -81,8 +81,7 @@ spec fn tier_at(tiers: [Tier], at: Int) -> Tier {
   if 0 <= at < tiers.size { tiers[at] } else { Tier { count: 0, size: 0 } }
 }
 
-// The lemmas below spell out their steps about sums. The prover can find those for Int and Text,
-// but only by a long search, which may fail for an importer's type.
+// Workaround (no long search): the lemmas below spell out their steps about sums.
 proof fn shares_add_up<Symbol: Key + Owned + Copy>(node: Node<Symbol>, tier: Tier, depth: Int) {
   require node.is_shallow(depth)
   claim node.nodes_in(tier, depth)
@@ -103,7 +102,7 @@ proof fn every_node_is_above_zero<Symbol: Key + Owned + Copy>(
   depth: Int,
 ) {
   require node.is_shallow(depth), tier.count == 0
-  decreases (1 << 48) - depth
+  decreases max_list_size - depth
   claim node.nodes_above(tier, depth) == node.nodes_below()
 
   prove every entry in node.children.entry_list() {
@@ -119,7 +118,7 @@ proof fn every_node_is_above_zero<Symbol: Key + Owned + Copy>(
 
 proof fn tiers_are_bounded<Symbol: Key + Owned + Copy>(node: Node<Symbol>, depth: Int) {
   require node.is_shallow(depth)
-  decreases (1 << 48) - depth
+  decreases max_list_size - depth
   claim node.nodes_above(Tier { count: Int.max_value(), size: 0 }, depth) == 0
   claim node.nodes_in(Tier { count: Int.max_value(), size: 0 }, depth) == 0
 
@@ -134,7 +133,7 @@ proof fn tiers_are_bounded<Symbol: Key + Owned + Copy>(node: Node<Symbol>, depth
 
 proof fn tiers_fit<Symbol: Key + Owned + Copy>(node: Node<Symbol>, tier: Tier, depth: Int) {
   require node.is_shallow(depth)
-  decreases (1 << 48) - depth
+  decreases max_list_size - depth
   claim node.nodes_above(tier, depth) + node.nodes_in(tier, depth) <= node.nodes_below()
   claim if tier.count <= 0 or tier.size <= 0 { node.nodes_in(tier, depth) == 0 }
 
@@ -164,10 +163,10 @@ proof fn nothing_between<Symbol: Key + Owned + Copy>(
     if is_higher(high, tier) and is_higher(tier, low) { node.nodes_in(tier, depth) == 0 }
   }
 
-  decreases (1 << 48) - depth
+  decreases max_list_size - depth
   claim node.nodes_above(low, depth) == node.nodes_above(high, depth) + node.nodes_in(high, depth)
 
-  if depth < 1 << 48 {
+  if depth < max_list_size {
     prove every entry in node.children.entry_list() {
       entry.value.share_above(low, depth + 1)
         == entry.value.share_above(high, depth + 1) + entry.value.share_in(high, depth + 1)
@@ -204,11 +203,11 @@ proof fn descendants_rank_lower<Symbol: Key + Owned + Copy>(
   tier: Tier,
   depth: Int,
 ) {
-  decreases (1 << 48) - depth
+  decreases max_list_size - depth
   claim node.is_over(tier, depth)
     or (node.nodes_above(tier, depth) == 0 and node.nodes_in(tier, depth) == 0)
 
-  if depth < 1 << 48 and not node.is_over(tier, depth) {
+  if depth < max_list_size and not node.is_over(tier, depth) {
     prove every entry in node.children.entry_list() {
       entry.value.share_above(tier, depth + 1) == 0 and entry.value.share_in(tier, depth + 1) == 0
     } by {
@@ -287,5 +286,10 @@ proof fn sum_by_keys<Symbol: Key + Owned + Copy>(
 
   if keys.last() is some(last) {
     sum_by_keys(children.without(last), keys[..keys.size - 1], share_for, share)
+
+    // The last key adds the same share to both sums.
+    map_sum_without(children.entry_list(), last, entry => share(entry.value))
+    prove children.entry_list().sum(entry => share(entry.value))
+      == children.without(last).entry_list().sum(entry => share(entry.value)) + share_for(last)
   }
 }

@@ -15,6 +15,7 @@ spec fn Node.child_number(self, plan: Plan, number: Int, symbol: Symbol) -> Int?
 
 // Whether the plan has a row for this node and each that it keeps below, with a place for each
 // child.
+// Workaround (no code in a requirement): this can't call the Map's `size` or `value_at`.
 spec fn Node.fits(self, plan: Plan, number: Int) -> Bool {
   decreases plan.size - number
 
@@ -195,7 +196,7 @@ proof fn search_starts<Symbol: Key + Owned + Copy>(search: Search<Symbol>, plan:
 // Whether the next survivor's child should stay, in the terms that the code has at hand.
 proof fn child_is_judged<Symbol: Key + Owned + Copy>(search: Search<Symbol>, plan: Plan, at: Int) {
   require search.has_done(plan)
-  require plan.size < search.survivors.size <= 1 << 48
+  require plan.size < search.survivors.size <= max_list_size
 
   spec parent = search.survivors[plan.size]
 

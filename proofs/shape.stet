@@ -4,22 +4,23 @@ part of trie
 
 // A tree is shallow if nothing goes past a prefix that's as long as a List can be.
 pub proof fn ends_in_time<Symbol: Key + Owned + Copy>(node: Node<Symbol>, depth: Int) {
-  require 0 <= depth <= 1 << 48
+  require 0 <= depth <= max_list_size
   require every prefix: List<Symbol> {
-    if depth + prefix.size == 1 << 48 { node.going_past(prefix) == 0 }
+    if depth + prefix.size == max_list_size { node.going_past(prefix) == 0 }
   }
 
-  decreases (1 << 48) - depth
+  decreases max_list_size - depth
   claim node.is_shallow(depth)
 
   prove every symbol, child in node.children { child.is_shallow(depth + 1) } by {
     prove every prefix: List<Symbol> {
-      if depth + 1 + prefix.size == 1 << 48 { child.going_past(prefix) == 0 }
+      if depth + 1 + prefix.size == max_list_size { child.going_past(prefix) == 0 }
     } by {
       prove node.going_past([symbol] + prefix) == 0
     }
 
     // A path goes on to this child, so this node isn't at the greatest depth.
+    // Workaround (no long search): only a symbol type that has a `where` needs this step.
     prove node.going_past([]) > 0
     ends_in_time(child, depth + 1)
   }
@@ -31,7 +32,7 @@ pub spec fn has_same_numbers<Symbol: Key + Owned + Copy>(
   depth: Int,
 ) -> Bool {
   every prefix: List<Symbol> {
-    if depth + prefix.size <= 1 << 48 {
+    if depth + prefix.size <= max_list_size {
       a.copies_of(prefix) == b.copies_of(prefix) and a.going_past(prefix) == b.going_past(prefix)
     }
   }
@@ -44,7 +45,7 @@ pub proof fn same_numbers_are_equal<Symbol: Key + Owned + Copy>(
   depth: Int,
 ) {
   require a.is_shallow(depth), b.is_shallow(depth), has_same_numbers(a, b, depth)
-  decreases (1 << 48) - depth
+  decreases max_list_size - depth
   claim a == b
 
   prove a.copies_of([]) == b.copies_of([]) and a.going_past([]) == b.going_past([])
@@ -61,7 +62,7 @@ pub proof fn same_numbers_are_equal<Symbol: Key + Owned + Copy>(
       and a.going_past([symbol]) == b.going_past([symbol])
     if b.children.get(symbol) is some(twin) {
       prove every prefix: List<Symbol> {
-        if depth + 1 + prefix.size <= 1 << 48 {
+        if depth + 1 + prefix.size <= max_list_size {
           child.copies_of(prefix) == twin.copies_of(prefix)
             and child.going_past(prefix) == twin.going_past(prefix)
         }

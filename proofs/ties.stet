@@ -295,7 +295,7 @@ proof fn first_ties_are_kept<Symbol: Key + Owned + Copy>(
       }
     }
   } by {
-    // Proved in place, this takes a search that's too long for some symbol types.
+    // Workaround (no long search): this is a lemma of its own, and not proved in place.
     an_earlier_tie_is_kept(whole, kept, tier, depth, ranking, prefix, symbol, other, follower)
   }
 }
@@ -317,7 +317,7 @@ proof fn an_earlier_tie_is_kept<Symbol: Key + Owned + Copy>(
       and has_first_ties(child, copied, tier, depth + 1, ranking)
   }
 
-  require prefix.size <= 1 << 48
+  require prefix.size <= max_list_size
   require whole.is_tie(prefix, symbol, tier, depth), whole.is_tie(other, follower, tier, depth)
   require kept.going_on(prefix, symbol) > 0, ranks_first(other, follower, prefix, symbol, ranking)
   claim kept.going_on(other, follower) > 0
@@ -336,8 +336,8 @@ proof fn an_earlier_tie_is_kept<Symbol: Key + Owned + Copy>(
   }
 }
 
-// Only these last lemmas speak of the caller's order. They may not be proved for an importer's key,
-// so cite them in a claim's `by`, and never in a step, which all that follows it would rest on.
+// Workaround (no key in a step): only these last lemmas speak of the caller's order, so cite them
+// only in a claim's `by`.
 proof fn ranks_settle_ties<Symbol: Key + Owned + Copy>(
   whole: Node<Symbol>,
   kept: Node<Symbol>,
@@ -398,7 +398,7 @@ proof fn a_tie_has_common_symbols<Symbol: Key + Owned + Copy>(
   symbol: Symbol,
   tier: Tier,
 ) {
-  require whole.has_more_alone(), prefix.size <= 1 << 48
+  require whole.has_more_alone(), prefix.size <= max_list_size
   require 0 < tier.count <= whole.going_on(prefix, symbol), prefix.size < tier.size
   decreases prefix.size
   claim whole.child_reaches(symbol, tier, 0)

@@ -31,7 +31,8 @@ proof fn total_grows<Symbol: Key + Owned + Copy>(
     == (before.get(sequence) else 0) * share(sequence) + times * share(sequence)
 }
 
-// The same for each of a trie's totals. The prover finds these by itself only after a long search.
+// The same for each of a trie's totals.
+// Workaround (no long search): the prover can find these by itself, but only slowly.
 proof fn totals_grow<Symbol: Key + Owned + Copy>(
   before: Map<List<Symbol>, Int>,
   after: Map<List<Symbol>, Int>,
@@ -92,7 +93,7 @@ proof fn windows_are_shallow<Symbol: Key + Owned + Copy>(counts: Counts<Symbol>)
   claim counts.windows.is_shallow(0)
 
   prove every context: List<Symbol> {
-    if context.size == 1 << 48 { total_evidence(counts.sequences, context) == 0 }
+    if context.size == max_list_size { total_evidence(counts.sequences, context) == 0 }
   } by {
     prove every entry in counts.sequences.entry_list() {
       meaning.times_continued(entry.key, context, entry.key.size) == 0
@@ -149,7 +150,7 @@ proof fn rising_minimums_suffice<Symbol: Key + Owned + Copy>(
   context: List<Symbol>,
   symbol: Symbol,
 ) {
-  require context.size <= 1 << 48
+  require context.size <= max_list_size
   decreases context.size
   claim if trie.never_falls(minimums)
       and counts.windows.going_on(context, symbol) >= trie.minimum_for(minimums, context.size) {
@@ -232,7 +233,7 @@ proof fn each_ending_has_more<Symbol: Key + Owned + Copy>(
   symbol: Symbol,
 ) {
   require every _, child in root.children { trie.has_no_more(child, root) }
-  require 0 <= dropped <= context.size <= 1 << 48
+  require 0 <= dropped <= context.size <= max_list_size
   decreases dropped
   claim root.going_on(context, symbol) <= root.going_on(context[dropped..], symbol)
   claim root.going_past(context) <= root.going_past(context[dropped..])
