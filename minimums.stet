@@ -115,11 +115,7 @@ fn Node.copy_planned(self, plan: Plan, number: Int) -> Node<Symbol> {
     children[@children.key_at(at)] = @children.value_at(at).copy_planned(plan, child_number)
   }
 
-  proof some_children_count_less(SpecMap.of(@children), children.entry_list())
-  prove children.values().sum(child => child.ended + child.continued)
-    == children.entry_list().sum(entry => entry.value.ended + entry.value.continued)
-  prove @children.values().sum(child => child.ended + child.continued)
-    == @children.entry_list().sum(entry => entry.value.ended + entry.value.continued)
+  proof kept_children_fit(self, children)
   kept = Node { ended: @ended, continued: @continued, children }
   proof planned_children_make_a_copy(self, kept, plan, number)
   kept

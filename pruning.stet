@@ -1,249 +1,7 @@
-// Copies the commonest part of a trie.
-//
-// Nodes are kept by count, and among equal counts the shorter prefix comes first. A prefix occurs
-// at least as often as any longer one that starts or ends with it, so those are dropped before it
-// is. That keeps the copy connected, and never leaves a context with more than its shorter ending.
+// What every pruned copy has in common, whether budget.stet or minimums.stet makes it. Each of its
+// nodes has some of the original's children, and keeps the original's own numbers.
 
 part of trie
-
-// The nodes that have the same count, and prefixes of the same size.
-data Tier { count: Int, size: Int }
-
-fn Tier.outranks(self, other: Tier) -> Bool {
-  @count > other.count or (@count == other.count and @size < other.size)
-}
-
-// Every node above the tier is kept, and as many of those in it as there's room for.
-data Cutoff { tier: Tier, room: Int }
-
-// Returns a copy that has at most `budget` nodes below its root. Those keep their counts, which
-// still include the paths that went on to a dropped node. `before` settles ties, so that the copy
-// doesn't depend on the order in which paths were added and removed.
-// Workaround (not pub): it has a `proved require`.
-internal fn Node.pruned(self, budget: Int, before: fn(Symbol, Symbol) -> Bool) -> Node<Symbol> {
-  proved require @is_shallow(0)
-  claim result.nodes_below() == min(max(budget, 0), @nodes_below())
-  claim keeps_the_commonest(self, result)
-
-  // Workaround (no code in a requirement): every trie's windows meet the second condition.
-  // Workaround (no key in a step): the lemma is cited here, and not in the body.
-  claim if is_an_order(before) and @has_more_alone() {
-    keeps_the_first_ties(self, result, before)
-  } by {
-    ranks_settle_ties(self, result, before)
-  }
-
-  var cutoff = @cutoff_for(max(budget, 0))
-
-  // A symbol is at least as common alone as in any entry, so these are all that can be in a tie.
-  ranking = Ranking.of(@symbols_down_to(cutoff.tier, 0), before)
-  @copy_down_to(edit cutoff, 0, ranking)
-}
-
-// The number of nodes below this one.
-pub fn Node.descendant_count(self) -> Int {
-  claim result == @nodes_below()
-
-  var count = @children.size
-  proof nodes_add_up(self, @children.size)
-  for _, child in @children {
-    invariant count + _rest.entry_list().sum(entry => entry.value.nodes_below()) == @nodes_below()
-
-    count += child.descendant_count()
-  }
-
-  count
-}
-
-fn Node.cutoff_for(self, budget: Int) -> Cutoff {
-  proved require @is_shallow(0), budget >= 0
-  claim result.room >= 0
-  claim @nodes_above(result.tier, 0) + min(result.room, @nodes_in(result.tier, 0))
-    == min(budget, @nodes_below())
-
-  var census = Map<Tier, Int>()
-  @count_tiers(edit census, 0)
-  var tiers = census.keys(), room = budget
-  tiers.sort_with((a, b) => a.outranks(b))
-  proof {
-    tiers_are_bounded(self, 0)
-    every_node_is_above_zero(self, Tier { count: 0, size: 0 }, 0)
-    prove lists_the_tiers(self, tiers)
-  }
-
-  for at, tier in tiers {
-    invariant room >= 0 and room == budget - @nodes_down_to(tier_before(tiers, at))
-
-    proof {
-      next_tier_follows(self, tiers, at)
-      tiers_fit(self, tier, 0)
-    }
-
-    if census[tier] >= room { return Cutoff { tier, room } }
-    room -= census[tier]
-  }
-
-  proof next_tier_follows(self, tiers, tiers.size)
-
-  // Everything fits, and every node outranks this tier.
-  Cutoff { tier: Tier { count: 0, size: 0 }, room: 0 }
-}
-
-// Here and below, `depth` is the size of this node's prefix.
-fn Node.count_tiers(self, edit census: Map<Tier, Int>, depth: Int) {
-  proved require @is_shallow(depth)
-  decreases max_list_size - depth
-  claim never panics except ["deep recursion"]
-  claim terminates
-  claim every tier: Tier {
-    census.get(tier) == counted(old census, tier, @nodes_in(tier, depth))
-  }
-
-  for _, child in @children {
-    invariant every tier: Tier {
-      census.get(tier) == counted(
-        old census,
-        tier,
-        @nodes_in(tier, depth)
-          - _rest.entry_list().sum(entry => entry.value.share_in(tier, depth + 1)),
-      )
-        and @nodes_in(tier, depth)
-          >= _rest.entry_list().sum(entry => entry.value.share_in(tier, depth + 1))
-    }
-
-    census.increment(Tier { count: child.count(), size: depth + 1 })
-    child.count_tiers(edit census, depth + 1)
-  }
-}
-
-fn Node.copy_down_to(
-  self,
-  edit cutoff: Cutoff,
-  depth: Int,
-  ranking: Ranking<Symbol>,
-) -> Node<Symbol> {
-  proved require @is_shallow(depth), cutoff.room >= 0
-  decreases max_list_size - depth
-  claim never panics except ["deep recursion"]
-  claim terminates
-  claim cutoff.room == max(old cutoff.room - @nodes_in(cutoff.tier, depth), 0)
-  claim result.nodes_below() == @nodes_above(cutoff.tier, depth) + old cutoff.room - cutoff.room
-  claim result.ended == @ended and result.continued == @continued
-  claim cutoff.tier == old cutoff.tier
-  claim is_cut_at(self, result, cutoff.tier, depth)
-  claim cutoff.room == 0 or has_all_ties(self, result, cutoff.tier, depth)
-  claim old cutoff.room > 0 or has_no_ties(self, result, cutoff.tier, depth)
-  claim has_first_ties(self, result, cutoff.tier, depth, ranking)
-
-  var candidates = @symbols_down_to(cutoff.tier, depth)
-  candidates.sort_by(symbol => ranking.rank(symbol))
-  var children = Map<Symbol, Node<Symbol>>()
-  proof candidates_have_it_all(self, candidates, cutoff.tier, depth)
-  spec cut = Cut { whole: self, candidates, tier: cutoff.tier, depth, first_room: cutoff.room }
-  proof no_ties_yet(cut, children, ranking)
-  for at, symbol in candidates {
-    invariant cutoff.tier == old cutoff.tier
-    invariant every key, kept in children { @is_cut_child(key, kept, cutoff.tier, depth) }
-    invariant every key in candidates[..at] {
-      children.has(key) or not @child_is_above(key, cutoff.tier, depth)
-    }
-
-    // Room has been used for each node of the tier that was copied, and for no other.
-    invariant every key, _ in children { candidates[..at].has(key) }
-    invariant cutoff.room >= 0
-    invariant cutoff.room == max(
-      old cutoff.room - candidates[..at].sum(key => @child_in(key, old cutoff.tier, depth)),
-      0,
-    )
-    invariant children.entry_list().sum(entry => 1 + entry.value.nodes_below())
-      == candidates[..at].sum(key => @child_above(key, old cutoff.tier, depth))
-        + old cutoff.room
-        - cutoff.room
-
-    // And it has gone to the first ties.
-    invariant cut.ties_so_far(children, at, cutoff.room, ranking)
-
-    spec (earlier, room) = (children, cutoff.room)
-    child = @children[symbol]
-    prove not children.has(symbol)
-    prove child.is_shallow(depth + 1)
-    proof descendants_rank_lower(child, cutoff.tier, depth + 1)
-    if cutoff.tier == (Tier { count: child.count(), size: depth + 1 }) {
-      if cutoff.room == 0 {
-        proof skipping_keeps_ties(cut, children, at, ranking)
-        continue
-      }
-
-      cutoff.room -= 1
-    }
-
-    children[symbol] = child.copy_down_to(edit cutoff, depth + 1, ranking)
-    proof copying_keeps_ties(cut, earlier, children, at, room, cutoff.room, ranking)
-  }
-
-  proof some_children_count_less(SpecMap.of(@children), children.entry_list())
-  prove children.values().sum(child => child.ended + child.continued)
-    == children.entry_list().sum(entry => entry.value.ended + entry.value.continued)
-  prove @children.values().sum(child => child.ended + child.continued)
-    == @children.entry_list().sum(entry => entry.value.ended + entry.value.continued)
-  pruned = Node { ended: @ended, continued: @continued, children }
-  proof nodes_add_up(pruned, pruned.children.size)
-  proof cut_children_make_a_cut(self, pruned, cutoff.tier, depth)
-  proof children_settle_ties(cut, pruned, cutoff.room, ranking)
-  pruned
-}
-
-// The symbols of the children that are in the tier or above it.
-fn Node.symbols_down_to(self, tier: Tier, depth: Int) -> List<Symbol> {
-  proved require @is_shallow(depth)
-  claim result.all_distinct(key => key)
-  claim every key: Symbol { result.has(key) == @child_reaches(key, tier, depth) }
-
-  var symbols = List<Symbol>()
-  for symbol, child in @children {
-    if not tier.outranks(Tier { count: child.count(), size: depth + 1 }) { symbols.push(symbol) }
-  }
-
-  symbols
-}
-
-// The claims above are written in terms of these definitions, which are never compiled.
-
-// The order of tiers, stated apart from Tier.outranks so that the claims check that too.
-spec fn is_above(count: Int, size: Int, other_count: Int, other_size: Int) -> Bool {
-  count > other_count or (count == other_count and size < other_size)
-}
-
-// Whether a copy has every count that's above the tier, none that's below it, and no false ones.
-spec fn is_cut_at<Symbol: Key + Owned + Copy>(
-  whole: Node<Symbol>,
-  kept: Node<Symbol>,
-  tier: Tier,
-  depth: Int,
-) -> Bool {
-  every prefix: List<Symbol> {
-    every symbol: Symbol {
-      if kept.going_on(prefix, symbol) > 0 {
-        kept.going_on(prefix, symbol) == whole.going_on(prefix, symbol)
-          and kept.going_past(prefix) == whole.going_past(prefix)
-          and not is_above(
-            tier.count,
-            tier.size,
-            whole.going_on(prefix, symbol),
-            depth + prefix.size + 1,
-          )
-      } else {
-        whole.going_on(prefix, symbol) == 0
-          or not is_above(
-            whole.going_on(prefix, symbol),
-            depth + prefix.size + 1,
-            tier.count,
-            tier.size,
-          )
-      }
-    }
-  }
-}
 
 // Whether each count in a copy is true, and so is its context's evidence.
 pub spec fn keeps_true_counts<Symbol: Key + Owned + Copy>(
@@ -260,123 +18,25 @@ pub spec fn keeps_true_counts<Symbol: Key + Owned + Copy>(
   }
 }
 
-// Whether each count in a copy is true, and the copy also has all those that outrank it.
-pub spec fn keeps_the_commonest<Symbol: Key + Owned + Copy>(
-  whole: Node<Symbol>,
-  kept: Node<Symbol>,
-) -> Bool {
-  every prefix: List<Symbol> {
-    every symbol: Symbol {
-      if kept.going_on(prefix, symbol) > 0 {
-        kept.going_on(prefix, symbol) == whole.going_on(prefix, symbol)
-          and kept.going_past(prefix) == whole.going_past(prefix)
-          and every other: List<Symbol> {
-            every follower: Symbol {
-              if is_above(
-                whole.going_on(other, follower),
-                other.size,
-                whole.going_on(prefix, symbol),
-                prefix.size,
-              ) {
-                kept.going_on(other, follower) == whole.going_on(other, follower)
-              }
-            }
-          }
-      }
-    }
-  }
-}
-
-// Whether no symbol has a higher count after some prefix than after the empty one.
-pub spec fn Node.has_more_alone(self) -> Bool {
-  opaque
-  every prefix: List<Symbol> {
-    every symbol: Symbol { @going_on(prefix, symbol) <= @going_on([], symbol) }
-  }
-}
-
-// Whether one entry's symbols come before another's, at the oldest place where they differ.
-spec fn comes_first<Symbol: Key + Owned + Copy>(
-  prefix: [Symbol],
-  symbol: Symbol,
-  other: [Symbol],
-  follower: Symbol,
-  before: fn(Symbol, Symbol) -> Bool,
-) -> Bool {
-  decreases prefix.size
-
-  a = prefix.first() else symbol
-  b = other.first() else follower
-  if a != b { return before(a, b) }
-  prefix.size > 0
-    and other.size > 0
-    and comes_first(prefix[1..], symbol, other[1..], follower, before)
-}
-
-// Whether a copy that has an entry also has those of the same count and size that come before it.
-pub spec fn keeps_the_first_ties<Symbol: Key + Owned + Copy>(
-  whole: Node<Symbol>,
-  kept: Node<Symbol>,
-  before: fn(Symbol, Symbol) -> Bool,
-) -> Bool {
-  every prefix: List<Symbol> {
-    every symbol: Symbol {
-      every other: List<Symbol> {
-        every follower: Symbol {
-          if kept.going_on(prefix, symbol) > 0
-              and other.size == prefix.size
-              and whole.going_on(other, follower) == whole.going_on(prefix, symbol)
-              and comes_first(other, follower, prefix, symbol, before) {
-            kept.going_on(other, follower) > 0
-          }
-        }
-      }
-    }
-  }
-}
-
-spec fn Node.child_reaches(self, symbol: Symbol, tier: Tier, depth: Int) -> Bool {
-  @children.get(symbol) is some(child)
-    and not is_above(tier.count, tier.size, child.ended + child.continued, depth + 1)
-}
-
-spec fn Node.child_is_above(self, symbol: Symbol, tier: Tier, depth: Int) -> Bool {
-  @children.get(symbol) is some(child)
-    and is_above(child.ended + child.continued, depth + 1, tier.count, tier.size)
-}
-
-// Whether `kept` is a right copy of the child for this symbol, and that child isn't below the tier.
-spec fn Node.is_cut_child(
-  self,
-  symbol: Symbol,
-  kept: Node<Symbol>,
-  tier: Tier,
-  depth: Int,
-) -> Bool {
-  @child_reaches(symbol, tier, depth)
-    and @children.get(symbol) is some(child)
-    and kept.ended == child.ended
-    and kept.continued == child.continued
-    and is_cut_at(child, kept, tier, depth + 1)
-}
-
-// A node is rightly cut if the children that it kept are, and it kept all those above the tier.
-proof fn cut_children_make_a_cut<Symbol: Key + Owned + Copy>(
-  whole: Node<Symbol>,
-  kept: Node<Symbol>,
-  tier: Tier,
-  depth: Int,
-) {
-  require kept.continued == whole.continued
-  require every key, child in kept.children { whole.is_cut_child(key, child, tier, depth) }
-  require every key: Symbol {
-    kept.children.has(key) or not whole.child_is_above(key, tier, depth)
-  }
-
-  claim is_cut_at(whole, kept, tier, depth)
-}
-
 // Some of a node's children don't count for more than all of them, so a copy is a valid Node.
+proof fn kept_children_fit<Symbol: Key + Owned + Copy>(
+  whole: Node<Symbol>,
+  kept: Map<Symbol, Node<Symbol>>,
+) {
+  require every key, copied in kept {
+    whole.children.get(key) is some(child)
+      and child.ended + child.continued == copied.ended + copied.continued
+  }
+
+  claim kept.values().sum(child => child.ended + child.continued) <= whole.continued
+
+  some_children_count_less(SpecMap.of(whole.children), kept.entry_list())
+  prove kept.values().sum(child => child.ended + child.continued)
+    == kept.entry_list().sum(entry => entry.value.ended + entry.value.continued)
+  prove whole.children.values().sum(child => child.ended + child.continued)
+    == whole.children.entry_list().sum(entry => entry.value.ended + entry.value.continued)
+}
+
 proof fn some_children_count_less<Symbol: Key + Owned + Copy>(
   whole: SpecMap<Symbol, Node<Symbol>>,
   kept: [MapEntry<Symbol, Node<Symbol>>],

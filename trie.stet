@@ -1,7 +1,7 @@
 // A bag of paths, which are lists of symbols. Paths that start the same way share their nodes, so
 // the bag can say at once how many start with a given prefix, and how those go on.
 
-part pruning, minimums, proofs/shape, proofs/budget, proofs/ties, proofs/planning
+part pruning, budget, minimums, proofs/shape, proofs/budget, proofs/ties, proofs/planning
 
 import ./limits { fits_an_int, max_list_size }
 import ./ranking { Ranking, is_an_order }
@@ -75,6 +75,21 @@ pub fn Node.count_after(self, prefix: [Symbol], symbol: Symbol) -> Int {
   claim result == @going_on(prefix, symbol)
 
   if @find(prefix) is some(node) { node.child_count(symbol) } else { 0 }
+}
+
+// The number of nodes below this one.
+pub fn Node.descendant_count(self) -> Int {
+  claim result == @nodes_below()
+
+  var count = @children.size
+  proof nodes_add_up(self, @children.size)
+  for _, child in @children {
+    invariant count + _rest.entry_list().sum(entry => entry.value.nodes_below()) == @nodes_below()
+
+    count += child.descendant_count()
+  }
+
+  count
 }
 
 // Whether no prefix has more paths that reach it, or that go past it, than in the other bag.

@@ -9,8 +9,9 @@ spec fn Node.nodes_in(self, tier: Tier, depth: Int) -> Int {
   claim result >= 0
 
   if depth >= max_list_size { return 0 }
-  @children.entry_list()
-    .sum(entry => Int(entry.value.is_in(tier, depth + 1)) + entry.value.nodes_in(tier, depth + 1))
+  @children.entry_list().sum(
+    entry => Int(entry.value.is_in_tier(tier, depth + 1)) + entry.value.nodes_in(tier, depth + 1)
+  )
 }
 
 // How many of them outrank it.
@@ -20,32 +21,33 @@ spec fn Node.nodes_above(self, tier: Tier, depth: Int) -> Int {
 
   if depth >= max_list_size { return 0 }
   @children.entry_list().sum(
-    entry => Int(entry.value.is_over(tier, depth + 1)) + entry.value.nodes_above(tier, depth + 1)
+    entry => Int(entry.value.is_above_tier(tier, depth + 1))
+      + entry.value.nodes_above(tier, depth + 1)
   )
 }
 
-spec fn Node.is_in(self, tier: Tier, depth: Int) -> Bool {
+spec fn Node.is_in_tier(self, tier: Tier, depth: Int) -> Bool {
   @ended + @continued == tier.count and depth == tier.size
 }
 
-spec fn Node.is_over(self, tier: Tier, depth: Int) -> Bool {
-  is_above(@ended + @continued, depth, tier.count, tier.size)
+spec fn Node.is_above_tier(self, tier: Tier, depth: Int) -> Bool {
+  is_commoner_or_shorter(@ended + @continued, depth, tier.count, tier.size)
 }
 
 // The same counts, but including this node.
 spec fn Node.share_in(self, tier: Tier, depth: Int) -> Int {
-  Int(@is_in(tier, depth)) + @nodes_in(tier, depth)
+  Int(@is_in_tier(tier, depth)) + @nodes_in(tier, depth)
 }
 
 spec fn Node.share_above(self, tier: Tier, depth: Int) -> Int {
-  Int(@is_over(tier, depth)) + @nodes_above(tier, depth)
+  Int(@is_above_tier(tier, depth)) + @nodes_above(tier, depth)
 }
 
-spec fn Node.child_in(self, symbol: Symbol, tier: Tier, depth: Int) -> Int {
+spec fn Node.child_share_in(self, symbol: Symbol, tier: Tier, depth: Int) -> Int {
   if @children.get(symbol) is some(child) { child.share_in(tier, depth + 1) } else { 0 }
 }
 
-spec fn Node.child_above(self, symbol: Symbol, tier: Tier, depth: Int) -> Int {
+spec fn Node.child_share_above(self, symbol: Symbol, tier: Tier, depth: Int) -> Int {
   if @children.get(symbol) is some(child) { child.share_above(tier, depth + 1) } else { 0 }
 }
 
@@ -61,13 +63,15 @@ spec fn counted(census: Map<Tier, Int>, tier: Tier, more: Int) -> Int? {
   }
 }
 
-spec fn is_higher(a: Tier, b: Tier) -> Bool { is_above(a.count, a.size, b.count, b.size) }
+spec fn tier_is_above_tier(a: Tier, b: Tier) -> Bool {
+  is_commoner_or_shorter(a.count, a.size, b.count, b.size)
+}
 
 // Whether a list has just the tiers that have nodes, highest first.
 spec fn lists_the_tiers<Symbol: Key + Owned + Copy>(root: Node<Symbol>, tiers: [Tier]) -> Bool {
   (every tier: Tier { tiers.has(tier) == (root.nodes_in(tier, 0) > 0) })
     and every j in 0..tiers.size {
-      every i in 0..j { is_higher(tiers[i], tiers[j]) }
+      every i in 0..j { tier_is_above_tier(tiers[i], tiers[j]) }
     }
 }
 
@@ -158,9 +162,11 @@ proof fn nothing_between<Symbol: Key + Owned + Copy>(
   low: Tier,
   depth: Int,
 ) {
-  require depth >= 0, is_higher(high, low)
+  require depth >= 0, tier_is_above_tier(high, low)
   require every tier: Tier {
-    if is_higher(high, tier) and is_higher(tier, low) { node.nodes_in(tier, depth) == 0 }
+    if tier_is_above_tier(high, tier) and tier_is_above_tier(tier, low) {
+      node.nodes_in(tier, depth) == 0
+    }
   }
 
   decreases max_list_size - depth
@@ -204,10 +210,10 @@ proof fn descendants_rank_lower<Symbol: Key + Owned + Copy>(
   depth: Int,
 ) {
   decreases max_list_size - depth
-  claim node.is_over(tier, depth)
+  claim node.is_above_tier(tier, depth)
     or (node.nodes_above(tier, depth) == 0 and node.nodes_in(tier, depth) == 0)
 
-  if depth < max_list_size and not node.is_over(tier, depth) {
+  if depth < max_list_size and not node.is_above_tier(tier, depth) {
     prove every entry in node.children.entry_list() {
       entry.value.share_above(tier, depth + 1) == 0 and entry.value.share_in(tier, depth + 1) == 0
     } by {
@@ -225,8 +231,9 @@ proof fn candidates_have_it_all<Symbol: Key + Owned + Copy>(
 ) {
   require node.is_shallow(depth), candidates.all_distinct(key => key)
   require every key: Symbol { candidates.has(key) == node.child_reaches(key, tier, depth) }
-  claim candidates.sum(key => node.child_in(key, tier, depth)) == node.nodes_in(tier, depth)
-  claim candidates.sum(key => node.child_above(key, tier, depth)) == node.nodes_above(tier, depth)
+  claim candidates.sum(key => node.child_share_in(key, tier, depth)) == node.nodes_in(tier, depth)
+  claim candidates.sum(key => node.child_share_above(key, tier, depth))
+    == node.nodes_above(tier, depth)
 
   prove every key, child in node.children {
     child.is_shallow(depth + 1)
@@ -241,13 +248,13 @@ proof fn candidates_have_it_all<Symbol: Key + Owned + Copy>(
   sum_by_children(
     node,
     candidates,
-    key => node.child_in(key, tier, depth),
+    key => node.child_share_in(key, tier, depth),
     child => child.share_in(tier, depth + 1),
   )
   sum_by_children(
     node,
     candidates,
-    key => node.child_above(key, tier, depth),
+    key => node.child_share_above(key, tier, depth),
     child => child.share_above(tier, depth + 1),
   )
 }

@@ -95,7 +95,7 @@ spec fn Node.gave_none(
 ) -> Bool {
   kept = copied.get(key) else return true
   @children.get(key) is some(child)
-    and not child.is_in(tier, depth + 1)
+    and not child.is_in_tier(tier, depth + 1)
     and has_no_ties(child, kept, tier, depth + 1)
 }
 
