@@ -23,6 +23,7 @@ data Cutoff { tier: Tier, room: Int }
 internal fn Node.pruned(self, budget: Int, before: fn(Symbol, Symbol) -> Bool) -> Node<Symbol> {
   proved require @is_shallow(0)
   claim result.nodes_below() == min(max(budget, 0), @nodes_below())
+  claim keeps_true_counts(self, result)
   claim keeps_the_commonest(self, result)
 
   // Workaround (no code in a requirement): every trie's windows meet the second condition.
@@ -190,43 +191,27 @@ fn Node.symbols_down_to(self, tier: Tier, depth: Int) -> List<Symbol> {
 
 // The claims above are written in terms of these definitions, which are never compiled.
 
-// The order of tiers, stated apart from Tier.outranks so that the claims check that too.
+// The order of tiers: by count, and only among equal counts by size. It's stated apart from
+// Tier.outranks so that the claims check that too.
 spec fn is_commoner_or_shorter(count: Int, size: Int, other_count: Int, other_size: Int) -> Bool {
   count > other_count or (count == other_count and size < other_size)
 }
 
-// Whether a copy has every count that's above the tier, none that's below it, and no false ones.
-spec fn is_cut_at<Symbol: Key + Owned + Copy>(
-  whole: Node<Symbol>,
-  kept: Node<Symbol>,
-  tier: Tier,
-  depth: Int,
-) -> Bool {
-  every prefix: List<Symbol> {
-    every symbol: Symbol {
-      if kept.going_on(prefix, symbol) > 0 {
-        kept.going_on(prefix, symbol) == whole.going_on(prefix, symbol)
-          and kept.going_past(prefix) == whole.going_past(prefix)
-          and not is_commoner_or_shorter(
-            tier.count,
-            tier.size,
-            whole.going_on(prefix, symbol),
-            depth + prefix.size + 1,
-          )
-      } else {
-        whole.going_on(prefix, symbol) == 0
-          or not is_commoner_or_shorter(
-            whole.going_on(prefix, symbol),
-            depth + prefix.size + 1,
-            tier.count,
-            tier.size,
-          )
-      }
-    }
-  }
+// The same order for two tiers, for a node and a tier, and for one of its children and a tier.
+spec fn tier_is_above_tier(a: Tier, b: Tier) -> Bool {
+  is_commoner_or_shorter(a.count, a.size, b.count, b.size)
 }
 
-// Whether each count in a copy is true, and the copy also has all those that outrank it.
+spec fn Node.is_above_tier(self, tier: Tier, depth: Int) -> Bool {
+  is_commoner_or_shorter(@ended + @continued, depth, tier.count, tier.size)
+}
+
+spec fn Node.child_is_above_tier(self, symbol: Symbol, tier: Tier, depth: Int) -> Bool {
+  @children.get(symbol) is some(child)
+    and is_commoner_or_shorter(child.ended + child.continued, depth + 1, tier.count, tier.size)
+}
+
+// Whether a copy that has an entry also has all those that outrank it.
 pub spec fn keeps_the_commonest<Symbol: Key + Owned + Copy>(
   whole: Node<Symbol>,
   kept: Node<Symbol>,
@@ -234,20 +219,18 @@ pub spec fn keeps_the_commonest<Symbol: Key + Owned + Copy>(
   every prefix: List<Symbol> {
     every symbol: Symbol {
       if kept.going_on(prefix, symbol) > 0 {
-        kept.going_on(prefix, symbol) == whole.going_on(prefix, symbol)
-          and kept.going_past(prefix) == whole.going_past(prefix)
-          and every other: List<Symbol> {
-            every follower: Symbol {
-              if is_commoner_or_shorter(
-                whole.going_on(other, follower),
-                other.size,
-                whole.going_on(prefix, symbol),
-                prefix.size,
-              ) {
-                kept.going_on(other, follower) == whole.going_on(other, follower)
-              }
+        every other: List<Symbol> {
+          every follower: Symbol {
+            if is_commoner_or_shorter(
+              whole.going_on(other, follower),
+              other.size,
+              whole.going_on(prefix, symbol),
+              prefix.size,
+            ) {
+              kept.going_on(other, follower) == whole.going_on(other, follower)
             }
           }
+        }
       }
     }
   }
@@ -299,45 +282,4 @@ pub spec fn keeps_the_first_ties<Symbol: Key + Owned + Copy>(
       }
     }
   }
-}
-
-spec fn Node.child_reaches(self, symbol: Symbol, tier: Tier, depth: Int) -> Bool {
-  @children.get(symbol) is some(child)
-    and not is_commoner_or_shorter(tier.count, tier.size, child.ended + child.continued, depth + 1)
-}
-
-spec fn Node.child_is_above_tier(self, symbol: Symbol, tier: Tier, depth: Int) -> Bool {
-  @children.get(symbol) is some(child)
-    and is_commoner_or_shorter(child.ended + child.continued, depth + 1, tier.count, tier.size)
-}
-
-// Whether `kept` is a right copy of the child for this symbol, and that child isn't below the tier.
-spec fn Node.is_cut_child(
-  self,
-  symbol: Symbol,
-  kept: Node<Symbol>,
-  tier: Tier,
-  depth: Int,
-) -> Bool {
-  @child_reaches(symbol, tier, depth)
-    and @children.get(symbol) is some(child)
-    and kept.ended == child.ended
-    and kept.continued == child.continued
-    and is_cut_at(child, kept, tier, depth + 1)
-}
-
-// A node is rightly cut if the children that it kept are, and it kept all those above the tier.
-proof fn cut_children_make_a_cut<Symbol: Key + Owned + Copy>(
-  whole: Node<Symbol>,
-  kept: Node<Symbol>,
-  tier: Tier,
-  depth: Int,
-) {
-  require kept.continued == whole.continued
-  require every key, child in kept.children { whole.is_cut_child(key, child, tier, depth) }
-  require every key: Symbol {
-    kept.children.has(key) or not whole.child_is_above_tier(key, tier, depth)
-  }
-
-  claim is_cut_at(whole, kept, tier, depth)
 }

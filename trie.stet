@@ -1,7 +1,14 @@
 // A bag of paths, which are lists of symbols. Paths that start the same way share their nodes, so
 // the bag can say at once how many start with a given prefix, and how those go on.
 
-part pruning, budget, minimums, proofs/shape, proofs/budget, proofs/ties, proofs/planning
+part pruning
+part budget
+part minimums
+part proofs/shape
+part proofs/budget
+part proofs/cut
+part proofs/ties
+part proofs/planning
 
 import ./limits { fits_an_int, max_list_size }
 import ./ranking { Ranking, is_an_order }

@@ -30,10 +30,6 @@ spec fn Node.is_in_tier(self, tier: Tier, depth: Int) -> Bool {
   @ended + @continued == tier.count and depth == tier.size
 }
 
-spec fn Node.is_above_tier(self, tier: Tier, depth: Int) -> Bool {
-  is_commoner_or_shorter(@ended + @continued, depth, tier.count, tier.size)
-}
-
 // The same counts, but including this node.
 spec fn Node.share_in(self, tier: Tier, depth: Int) -> Int {
   Int(@is_in_tier(tier, depth)) + @nodes_in(tier, depth)
@@ -61,10 +57,6 @@ spec fn counted(census: Map<Tier, Int>, tier: Tier, more: Int) -> Int? {
   } else {
     some(min((census.get(tier) else 0) + more, Int.max_value()))
   }
-}
-
-spec fn tier_is_above_tier(a: Tier, b: Tier) -> Bool {
-  is_commoner_or_shorter(a.count, a.size, b.count, b.size)
 }
 
 // Whether a list has just the tiers that have nodes, highest first.

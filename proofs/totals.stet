@@ -139,7 +139,8 @@ proof fn endings_have_more_in_a_copy<Symbol: Key + Owned + Copy>(
   whole: Node<Symbol>,
   kept: Node<Symbol>,
 ) {
-  require prediction.endings_have_more(whole), trie.keeps_the_commonest(whole, kept)
+  require prediction.endings_have_more(whole)
+  require trie.keeps_true_counts(whole, kept), trie.keeps_the_commonest(whole, kept)
   claim prediction.endings_have_more(kept)
 }
 
