@@ -28,7 +28,7 @@ internal fn Node.pruned(self, budget: Int, before: fn(Symbol, Symbol) -> Bool) -
 
   // Workaround (no code in a requirement): every trie's windows meet the second condition.
   // Workaround (no key in a step): the lemma is cited here, and not in the body.
-  claim if is_an_order(before) and @has_more_alone() {
+  claim if is_an_order(before) and endings_have_more(self) {
     keeps_the_first_ties(self, result, before)
   } by {
     ranks_settle_ties(self, result, before)
@@ -233,14 +233,6 @@ pub spec fn keeps_the_commonest<Symbol: Key + Owned + Copy>(
         }
       }
     }
-  }
-}
-
-// Whether no symbol has a higher count after some prefix than after the empty one.
-pub spec fn Node.has_more_alone(self) -> Bool {
-  opaque
-  every prefix: List<Symbol> {
-    every symbol: Symbol { @going_on(prefix, symbol) <= @going_on([], symbol) }
   }
 }
 

@@ -2,9 +2,10 @@
 
 pub module
 
-part proofs/totals
+part proofs/totals, proofs/depth
 
 import bytes { Anywhere, Bytes }
+import ./endings { endings_have_more }
 import ./envelope
 import ./limits { fits_an_int, max_list_size }
 import ./meaning { ending, total_count, total_evidence, total_sequences, total_symbols }
@@ -238,7 +239,7 @@ pub fn Counts.lookup(self, history: [Symbol], min_evidence: Int = 1) -> Predicti
     meaning.evidence_has_a_follower(@sequences, ending(history, size))
   }
 
-  proof endings_have_more_in_a_trie(self)
+  proof endings.endings_have_more_in_a_trie(@windows, @sequences, @max_context)
   prediction.lookup(@windows, @max_context, history, min_evidence)
 }
 
@@ -346,10 +347,9 @@ fn Counts.pruned_with(
   }
 
   proof windows_are_shallow(self)
-  proof endings_have_more_in_a_trie(self)
-  proof symbols_have_more_alone(self)
+  proof endings.endings_have_more_in_a_trie(@windows, @sequences, @max_context)
   windows = @windows.pruned(max_entries, before)
-  proof endings_have_more_in_a_copy(@windows, windows)
+  proof endings.endings_have_more_within_a_budget(@windows, windows)
   Pruned { max_context: @max_context, windows }
 }
 
@@ -374,9 +374,10 @@ pub fn Counts.pruned_to_minimums(self, minimums: [Int]) -> Pruned<Symbol> {
     }
   }
 
-  proof only_falls_need_endings_in_a_trie(self, minimums)
+  proof endings.endings_have_more_in_a_trie(@windows, @sequences, @max_context)
+  proof trie.rising_minimums_suffice(@windows, minimums)
   windows = @windows.pruned_to_minimums(minimums)
-  proof endings_have_more_at_minimums(self, windows, minimums)
+  proof endings.endings_have_more_at_minimums(@windows, windows, minimums)
   Pruned { max_context: @max_context, windows }
 }
 
@@ -386,7 +387,7 @@ pub type Pruned<Symbol: Key + Owned + Copy> {
   pub readonly max_context: Size,
   windows: Node<Symbol>,
 }
-  claim prediction.endings_have_more(@windows)
+  claim endings_have_more(@windows)
   claim @windows.stops_after(@max_context)
 
 Pruned is Equal
@@ -441,7 +442,7 @@ pub fn Pruned.from_bytes<Symbol: Key + Owned + Copy + Bytes<Anywhere>>(
 
   (saved_context, body) = saving.read<Symbol>(saved, max_context)
   :pruned(windows) = take body else fail :wrong_kind
-  proof endings_have_more_once_checked(windows)
+  proof endings.endings_have_more_once_checked(windows)
   Pruned { max_context: saved_context, windows }
 }
 

@@ -1,5 +1,7 @@
 // Finds the context that answers a lookup, and reads its followers.
 
+import ./endings { endings_have_more }
+import ./limits { max_list_size }
 import ./trie { Node }
 
 // What followed one context. It borrows the trie that it came from, so making one copies nothing,
@@ -189,28 +191,13 @@ pub spec fn is_usable<Symbol: Key + Owned + Copy>(
   windows.going_past(context) >= min_evidence and windows.has_follower(context)
 }
 
-// Whether a context's endings have its followers at least as often, and at least as much evidence.
-pub spec fn endings_have_more<Symbol: Key + Owned + Copy>(windows: Node<Symbol>) -> Bool {
-  opaque
-  every context: List<Symbol> {
-    every dropped in 0..context.size + 1 {
-      every symbol: Symbol {
-        if windows.going_on(context, symbol) > 0 {
-          windows.going_on(context, symbol) <= windows.going_on(context[dropped..], symbol)
-            and windows.going_past(context) <= windows.going_past(context[dropped..])
-        }
-      }
-    }
-  }
-}
-
 proof fn longer_is_unusable_too<Symbol: Key + Owned + Copy>(
   windows: Node<Symbol>,
   history: [Symbol],
   size: Int,
   min_evidence: Int,
 ) {
-  require endings_have_more(windows), 0 <= size <= history.size
+  require endings_have_more(windows), 0 <= size <= history.size <= max_list_size
   require not is_usable(windows, history[history.size - size..], min_evidence)
   claim every longer in size..history.size + 1 {
     not is_usable(windows, history[history.size - longer..], min_evidence)

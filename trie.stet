@@ -10,6 +10,7 @@ part proofs/cut
 part proofs/ties
 part proofs/planning
 
+import ./endings { endings_have_more }
 import ./limits { fits_an_int, max_list_size }
 import ./ranking { Ranking, is_an_order }
 

@@ -111,18 +111,44 @@ proof fn ancestors_stay<Symbol: Key + Owned + Copy>(
   }
 }
 
-pub proof fn parent_has_more<Symbol: Key + Owned + Copy>(
-  node: Node<Symbol>,
-  prefix: [Symbol],
+// If the minimums never fall, an entry that reaches its own has all the others that it needs.
+pub proof fn rising_minimums_suffice<Symbol: Key + Owned + Copy>(
+  root: Node<Symbol>,
+  minimums: [Int],
+) {
+  require endings_have_more(root)
+  claim root.only_falls_need_endings(minimums)
+
+  prove every prefix: List<Symbol> {
+    every symbol: Symbol {
+      if never_falls(minimums)
+          and root.going_on(prefix, symbol) >= minimum_for(minimums, prefix.size) {
+        root.stays(minimums, prefix, symbol)
+      }
+    }
+  } by {
+    rising_minimums_keep_an_entry(root, minimums, prefix, symbol)
+  }
+}
+
+proof fn rising_minimums_keep_an_entry<Symbol: Key + Owned + Copy>(
+  root: Node<Symbol>,
+  minimums: [Int],
+  prefix: List<Symbol>,
   symbol: Symbol,
 ) {
-  require prefix.size > 0
+  require endings_have_more(root), prefix.size <= max_list_size
   decreases prefix.size
-  claim node.going_on(prefix, symbol)
-    <= node.going_on(prefix[..prefix.size - 1], prefix[prefix.size - 1])
+  claim if never_falls(minimums)
+      and root.going_on(prefix, symbol) >= minimum_for(minimums, prefix.size) {
+    root.stays(minimums, prefix, symbol)
+  }
 
-  if prefix.size > 1 and node.children.get(prefix[0]) is some(child) {
-    parent_has_more(child, prefix[1..], symbol)
+  if prefix.last() is some(last) {
+    parent_has_more(root, prefix, symbol)
+    endings.an_ending_has_more(root, prefix, 1, symbol)
+    rising_minimums_keep_an_entry(root, minimums, prefix[1..], symbol)
+    rising_minimums_keep_an_entry(root, minimums, prefix[..prefix.size - 1], last)
   }
 }
 

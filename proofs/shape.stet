@@ -163,6 +163,22 @@ proof fn listed_after<Symbol: Key + Owned + Copy>(
   }
 }
 
+// An entry is no commoner than the one that spells its context.
+proof fn parent_has_more<Symbol: Key + Owned + Copy>(
+  node: Node<Symbol>,
+  prefix: [Symbol],
+  symbol: Symbol,
+) {
+  require prefix.size > 0
+  decreases prefix.size
+  claim node.going_on(prefix, symbol)
+    <= node.going_on(prefix[..prefix.size - 1], prefix[prefix.size - 1])
+
+  if prefix.size > 1 and node.children.get(prefix[0]) is some(child) {
+    parent_has_more(child, prefix[1..], symbol)
+  }
+}
+
 proof fn children_have_no_more<Symbol: Key + Owned + Copy>(
   node: Node<Symbol>,
   other: Node<Symbol>,

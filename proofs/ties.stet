@@ -343,7 +343,7 @@ proof fn ranks_settle_ties<Symbol: Key + Owned + Copy>(
   kept: Node<Symbol>,
   before: fn(Symbol, Symbol) -> Bool,
 ) {
-  require whole.has_more_alone()
+  require endings_have_more(whole)
   claim every tier: Tier {
     every ranking: Ranking<Symbol> {
       every symbols: List<Symbol> {
@@ -368,7 +368,7 @@ proof fn one_ranking_settles_ties<Symbol: Key + Owned + Copy>(
   symbols: List<Symbol>,
   before: fn(Symbol, Symbol) -> Bool,
 ) {
-  require whole.has_more_alone(), ranking.follows(symbols, before)
+  require endings_have_more(whole), ranking.follows(symbols, before)
   require every key: Symbol { symbols.has(key) == whole.child_reaches(key, tier, 0) }
   require is_cut_at(whole, kept, tier, 0), has_first_ties(whole, kept, tier, 0, ranking)
   claim keeps_the_first_ties(whole, kept, before)
@@ -398,12 +398,14 @@ proof fn a_tie_has_common_symbols<Symbol: Key + Owned + Copy>(
   symbol: Symbol,
   tier: Tier,
 ) {
-  require whole.has_more_alone(), prefix.size <= max_list_size
+  require endings_have_more(whole), prefix.size <= max_list_size
   require 0 < tier.count <= whole.going_on(prefix, symbol), prefix.size < tier.size
   decreases prefix.size
   claim whole.child_reaches(symbol, tier, 0)
   claim every key in prefix { whole.child_reaches(key, tier, 0) }
 
+  // The empty context is an ending of every other.
+  endings.an_ending_has_more(whole, prefix, prefix.size, symbol)
   if prefix.last() is some(last) {
     parent_has_more(whole, prefix, symbol)
     a_tie_has_common_symbols(whole, prefix[..prefix.size - 1], last, tier)
