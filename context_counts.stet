@@ -1,8 +1,12 @@
 // Counts which symbol follows each recent context, for suggesting the next word, command or screen.
+//
+// This file has the public calls on a trie. Those on a pruned copy are in pruned_copy.stet, and
+// those on a lookup's answer are in prediction.stet. promises.stet has the lemmas that an importer
+// can cite.
 
 pub module
 
-part proofs/totals, proofs/depth
+part pruned_copy, promises, internals, proofs/totals, proofs/depth
 
 import bytes { Anywhere, Bytes }
 import ./endings { endings_have_more }
@@ -68,6 +72,8 @@ Overflow is Shown {
   fn text(self) -> Text { "the counts would be too large for an Int" }
 }
 
+// Making a trie, and changing what it holds.
+
 pub fn Counts.new(max_context: Size) -> Counts<Symbol> {
   claim never panics
   claim result.max_context == max_context
@@ -85,6 +91,20 @@ pub fn Counts.add(edit self, sequence: [Symbol]) fails Overflow {
 
   if not @has_room(1, sequence.size) { fail Overflow {} }
   @add_times(sequence, 1)
+}
+
+// Undoes one add of this sequence. If it isn't held, this fails and changes nothing.
+pub fn Counts.remove(edit self, sequence: [Symbol]) fails NotAdded {
+  claim never panics except ["deep recursion"]
+  claim terminates
+  claim fails == ((old self).times_held(sequence) == 0)
+  claim if succeeds { holds_more(old self, self, sequence, -1) } else { identical(self, old self) }
+
+  edit held = @sequences.get(sequence) else fail NotAdded {}
+  held -= 1
+  if held == 0 { @sequences.swap_remove(sequence) }
+  @sequence_count -= 1
+  windowing.remove(edit @windows, sequence, @max_context)
 }
 
 // Adds every sequence that the other trie holds, so each can be removed from this one later.
@@ -106,67 +126,7 @@ pub fn Counts.merge(edit self, other: Counts<Symbol>) fails Overflow {
   @add_all(other.sequences)
 }
 
-fn Counts.add_all(edit self, more: Map<List<Symbol>, Int>) {
-  proved require every _, times in more { times > 0 }
-  proved require not @would_overflow(total_sequences(more), total_symbols(more))
-  claim @max_context == old @max_context
-  claim every key: List<Symbol> {
-    @times_held(key) == (old self).times_held(key) + (more.get(key) else 0)
-  }
-
-  for sequence, times in more {
-    // What's held and what's still to come add up to the totals that were found to fit.
-    invariant @sequence_count + _rest.entry_list().sum(entry => entry.value)
-      == old @sequence_count + total_sequences(more)
-    invariant total_symbols(@sequences)
-        + _rest.entry_list().sum(entry => entry.value * entry.key.size)
-      == total_symbols(old @sequences) + total_symbols(more)
-    invariant @max_context == old @max_context
-    invariant every key: List<Symbol> {
-      @times_held(key) + (_rest.get(key) else 0)
-        == (old self).times_held(key) + (more.get(key) else 0)
-    }
-
-    // Workaround (no long search): this says why the sequence fits.
-    prove every entry in more.entry_list() { entry.value > 0 and entry.value * entry.key.size >= 0 }
-    prove @sequence_count + times <= old @sequence_count + total_sequences(more)
-    prove total_symbols(@sequences) + times * sequence.size
-      <= total_symbols(old @sequences) + total_symbols(more)
-    @add_times(sequence, times)
-  }
-}
-
-// No count is larger than both of these totals, so if they fit, they all do.
-fn Counts.has_room(self, more_sequences: Int, more_symbols: Int) -> Bool {
-  @sequence_count.checked_add(more_sequences) is not none
-    and @symbol_count().checked_add(more_symbols) is not none
-}
-
-fn Counts.add_times(edit self, sequence: [Symbol], times: Int) {
-  proved require times > 0, not @would_overflow(times, times * sequence.size)
-  claim @sequence_count == old @sequence_count + times
-  claim total_symbols(@sequences) == total_symbols(old @sequences) + times * sequence.size
-  claim holds_more(old self, self, sequence, times)
-
-  @sequence_count += times
-  @sequences.get_or_insert(sequence, 0) += times
-  proof totals_grow(old @sequences, @sequences, @max_context, sequence, times)
-  windowing.add(edit @windows, sequence, @max_context, times)
-}
-
-// Undoes one add of this sequence. If it isn't held, this fails and changes nothing.
-pub fn Counts.remove(edit self, sequence: [Symbol]) fails NotAdded {
-  claim never panics except ["deep recursion"]
-  claim terminates
-  claim fails == ((old self).times_held(sequence) == 0)
-  claim if succeeds { holds_more(old self, self, sequence, -1) } else { identical(self, old self) }
-
-  edit held = @sequences.get(sequence) else fail NotAdded {}
-  held -= 1
-  if held == 0 { @sequences.swap_remove(sequence) }
-  @sequence_count -= 1
-  windowing.remove(edit @windows, sequence, @max_context)
-}
+// Asking what it holds, and what comes next.
 
 // How many times this whole sequence has been added and not removed.
 pub fn Counts.times_held(self, sequence: [Symbol]) -> Int {
@@ -193,6 +153,16 @@ pub fn Counts.symbol_count(self) -> Int {
   claim result == total_symbols(@sequences)
 
   @windows.count()
+}
+
+// The number of entries, where an entry is one symbol's count after one context. It visits them
+// all.
+pub fn Counts.entry_count(self) -> Int {
+  claim never panics except ["deep recursion", Node.descendant_count]
+  claim terminates
+  claim result == @windows.nodes_below()
+
+  @windows.descendant_count()
 }
 
 // How often the symbol came right after exactly this context, with no falling back. It's 0 for a
@@ -243,15 +213,75 @@ pub fn Counts.lookup(self, history: [Symbol], min_evidence: Int = 1) -> Predicti
   prediction.lookup(@windows, @max_context, history, min_evidence)
 }
 
-// The number of entries, where an entry is one symbol's count after one context. It visits them
-// all.
-pub fn Counts.entry_count(self) -> Int {
-  claim never panics except ["deep recursion", Node.descendant_count]
-  claim terminates
-  claim result == @windows.nodes_below()
+// Making a pruned copy.
 
-  @windows.descendant_count()
+// Returns a read-only copy of the max_entries entries with the highest counts. Among equal counts
+// it prefers the shorter context, and then the smaller symbols, compared from the oldest. A budget
+// below 0 acts as 0.
+pub fn Counts.pruned<Symbol: Key + Owned + Copy + Ordered>(
+  self,
+  max_entries: Int,
+) -> Pruned<Symbol> {
+  claim never panics except ["deep recursion"]
+  claim terminates
+  claim result.is_copy_of(self)
+  claim trie.keeps_the_commonest(@windows, result.windows)
+
+  // Workaround (no entry_count in a claim): nodes_below is the number of entries.
+  claim result.windows.nodes_below() == min(max(max_entries, 0), @windows.nodes_below())
+  claim trie.keeps_the_first_ties(@windows, result.windows, (a, b) => a < b)
+
+  @pruned_with(max_entries, (a, b) => a < b)
 }
+
+// The same for symbols that have no order, such as a variant's cases. Ties go to the smaller keys,
+// so give each symbol a different one, or the copy may depend on the order of past changes.
+pub fn Counts.pruned_by<Symbol: Key + Owned + Copy, K: Ordered>(
+  self,
+  max_entries: Int,
+  key: fn(Symbol) -> K,
+) -> Pruned<Symbol> {
+  claim never panics except ["deep recursion"]
+  claim terminates
+  claim result.is_copy_of(self)
+  claim trie.keeps_the_commonest(@windows, result.windows)
+
+  // Workaround (no entry_count in a claim): nodes_below is the number of entries.
+  claim result.windows.nodes_below() == min(max(max_entries, 0), @windows.nodes_below())
+  claim trie.keeps_the_first_ties(@windows, result.windows, (a, b) => key(a) < key(b))
+
+  @pruned_with(max_entries, (a, b) => key(a) < key(b))
+}
+
+// Returns a read-only copy of the entries that reach the minimum count for their context's length.
+// The first minimum is for the empty context, and the last also serves for all longer ones. An
+// empty list keeps everything. The entry for "a b c" is also dropped if that for "a b" or "b c" is,
+// which only matters where a minimum is lower than an earlier one.
+pub fn Counts.pruned_to_minimums(self, minimums: [Int]) -> Pruned<Symbol> {
+  claim never panics except ["deep recursion"]
+  claim terminates
+  claim result.is_copy_of(self)
+  claim trie.keeps_what_stays(@windows, result.windows, minimums)
+
+  // No entry below its minimum is kept, and if the minimums never fall, all the others are.
+  claim every context: List<Symbol> {
+    every symbol: Symbol {
+      if @windows.going_on(context, symbol) < trie.minimum_for(minimums, context.size) {
+        result.windows.going_on(context, symbol) == 0
+      } else if trie.never_falls(minimums) {
+        result.windows.going_on(context, symbol) == @windows.going_on(context, symbol)
+      }
+    }
+  }
+
+  proof endings.endings_have_more_in_a_trie(@windows, @sequences, @max_context)
+  proof trie.rising_minimums_suffice(@windows, minimums)
+  windows = @windows.pruned_to_minimums(minimums)
+  proof endings.endings_have_more_at_minimums(@windows, windows, minimums)
+  Pruned { max_context: @max_context, windows }
+}
+
+// Saving and loading.
 
 // Returns bytes that `Counts.from_bytes` loads. Equal tries give identical ones.
 pub fn Counts.to_bytes<Symbol: Key + Owned + Copy + Bytes<Anywhere>>(self) -> List<u8>
@@ -293,326 +323,4 @@ pub fn Counts.from_bytes<Symbol: Key + Owned + Copy + Bytes<Anywhere>>(
   }
 
   counts
-}
-
-// Returns a read-only copy of the max_entries entries with the highest counts. Among equal counts
-// it prefers the shorter context, and then the smaller symbols, compared from the oldest. A budget
-// below 0 acts as 0.
-pub fn Counts.pruned<Symbol: Key + Owned + Copy + Ordered>(
-  self,
-  max_entries: Int,
-) -> Pruned<Symbol> {
-  claim never panics except ["deep recursion"]
-  claim terminates
-  claim result.is_copy_of(self)
-  claim trie.keeps_the_commonest(@windows, result.windows)
-
-  // Workaround (no entry_count in a claim): nodes_below is the number of entries.
-  claim result.windows.nodes_below() == min(max(max_entries, 0), @windows.nodes_below())
-  claim trie.keeps_the_first_ties(@windows, result.windows, (a, b) => a < b)
-
-  @pruned_with(max_entries, (a, b) => a < b)
-}
-
-// The same for symbols that have no order, such as a variant's cases. Ties go to the smaller keys,
-// so give each symbol a different one, or the copy may depend on the order of past changes.
-pub fn Counts.pruned_by<Symbol: Key + Owned + Copy, K: Ordered>(
-  self,
-  max_entries: Int,
-  key: fn(Symbol) -> K,
-) -> Pruned<Symbol> {
-  claim never panics except ["deep recursion"]
-  claim terminates
-  claim result.is_copy_of(self)
-  claim trie.keeps_the_commonest(@windows, result.windows)
-
-  // Workaround (no entry_count in a claim): nodes_below is the number of entries.
-  claim result.windows.nodes_below() == min(max(max_entries, 0), @windows.nodes_below())
-  claim trie.keeps_the_first_ties(@windows, result.windows, (a, b) => key(a) < key(b))
-
-  @pruned_with(max_entries, (a, b) => key(a) < key(b))
-}
-
-fn Counts.pruned_with(
-  self,
-  max_entries: Int,
-  before: fn(Symbol, Symbol) -> Bool,
-) -> Pruned<Symbol> {
-  // Workaround (no entry_count in a claim): nodes_below is the number of entries.
-  claim result.windows.nodes_below() == min(max(max_entries, 0), @windows.nodes_below())
-  claim result.is_copy_of(self)
-  claim trie.keeps_the_commonest(@windows, result.windows)
-  claim if ranking.is_an_order(before) {
-    trie.keeps_the_first_ties(@windows, result.windows, before)
-  }
-
-  proof windows_are_shallow(self)
-  proof endings.endings_have_more_in_a_trie(@windows, @sequences, @max_context)
-  windows = @windows.pruned(max_entries, before)
-  proof endings.endings_have_more_within_a_budget(@windows, windows)
-  Pruned { max_context: @max_context, windows }
-}
-
-// Returns a read-only copy of the entries that reach the minimum count for their context's length.
-// The first minimum is for the empty context, and the last also serves for all longer ones. An
-// empty list keeps everything. The entry for "a b c" is also dropped if that for "a b" or "b c" is,
-// which only matters where a minimum is lower than an earlier one.
-pub fn Counts.pruned_to_minimums(self, minimums: [Int]) -> Pruned<Symbol> {
-  claim never panics except ["deep recursion"]
-  claim terminates
-  claim result.is_copy_of(self)
-  claim trie.keeps_what_stays(@windows, result.windows, minimums)
-
-  // No entry below its minimum is kept, and if the minimums never fall, all the others are.
-  claim every context: List<Symbol> {
-    every symbol: Symbol {
-      if @windows.going_on(context, symbol) < trie.minimum_for(minimums, context.size) {
-        result.windows.going_on(context, symbol) == 0
-      } else if trie.never_falls(minimums) {
-        result.windows.going_on(context, symbol) == @windows.going_on(context, symbol)
-      }
-    }
-  }
-
-  proof endings.endings_have_more_in_a_trie(@windows, @sequences, @max_context)
-  proof trie.rising_minimums_suffice(@windows, minimums)
-  windows = @windows.pruned_to_minimums(minimums)
-  proof endings.endings_have_more_at_minimums(@windows, windows, minimums)
-  Pruned { max_context: @max_context, windows }
-}
-
-// A read-only copy of some of a trie's entries. It doesn't hold the sequences, and later changes
-// to the trie don't reach it.
-pub type Pruned<Symbol: Key + Owned + Copy> {
-  pub readonly max_context: Size,
-  windows: Node<Symbol>,
-}
-  claim endings_have_more(@windows)
-  claim @windows.stops_after(@max_context)
-
-Pruned is Equal
-
-// The trie's count when the copy was made, or 0 if that entry was dropped.
-pub fn Pruned.count(self, context: [Symbol], symbol: Symbol) -> Int {
-  claim never panics except ["deep recursion"]
-  claim terminates
-
-  @windows.count_after(context, symbol)
-}
-
-// Like Counts.lookup, but it also falls back from an ending whose followers were all dropped. The
-// evidence still includes dropped followers, so pruning doesn't make the others look likelier.
-pub fn Pruned.lookup(self, history: [Symbol], min_evidence: Int = 1) -> Prediction<Symbol>? {
-  claim never panics except ["deep recursion"]
-  claim terminates
-  claim prediction.is_right(result, @windows, @max_context, history, min_evidence)
-
-  prediction.lookup(@windows, @max_context, history, min_evidence)
-}
-
-// The number of entries that were kept. It visits them all.
-pub fn Pruned.entry_count(self) -> Int {
-  claim never panics except ["deep recursion", Node.descendant_count]
-  claim terminates
-  claim result == @windows.nodes_below()
-
-  @windows.descendant_count()
-}
-
-// Returns bytes that `Pruned.from_bytes` loads. Equal copies give identical ones, which have no
-// symbols but those of the entries that were kept.
-pub fn Pruned.to_bytes<Symbol: Key + Owned + Copy + Bytes<Anywhere>>(self) -> List<u8>
-    fails UnwritableSymbol {
-  claim never panics except ["deep recursion"]
-  claim terminates
-  claim if succeeds { envelope.is_intact(result) }
-
-  saving.pruned_bytes(@max_context, @windows)
-}
-
-// Loads a copy that was saved with a context length of at most max_context, and keeps that length.
-pub fn Pruned.from_bytes<Symbol: Key + Owned + Copy + Bytes<Anywhere>>(
-  saved: [u8],
-  max_context: Size = Size.largest(),
-) -> Pruned<Symbol> fails LoadError {
-  claim never panics except ["deep recursion"]
-  claim terminates
-  claim if not envelope.is_intact(saved) { fails :damaged }
-  claim if succeeds { result.max_context <= max_context }
-
-  (saved_context, body) = saving.read<Symbol>(saved, max_context)
-  :pruned(windows) = take body else fail :wrong_kind
-  proof endings.endings_have_more_once_checked(windows)
-  Pruned { max_context: saved_context, windows }
-}
-
-// The claims above are written in terms of these definitions, which are never compiled.
-
-// Whether the only change is that one sequence is held `change` more times.
-spec fn holds_more<Symbol: Key + Owned + Copy>(
-  before: Counts<Symbol>,
-  after: Counts<Symbol>,
-  sequence: [Symbol],
-  change: Int,
-) -> Bool {
-  after.max_context == before.max_context and every other: List<Symbol> {
-    after.times_held(other)
-      == before.times_held(other) + (if other == sequence { change } else { 0 })
-  }
-}
-
-spec fn Counts.would_overflow(self, more_sequences: Int, more_symbols: Int) -> Bool {
-  not fits_an_int(max(@sequence_count + more_sequences, total_symbols(@sequences) + more_symbols))
-}
-
-spec fn Counts.is_saved_as<Symbol: Key + Owned + Copy + Bytes<Anywhere>>(
-  self,
-  saved: [u8],
-) -> Bool {
-  saving.spells_trie(saved, @max_context, @sequences)
-}
-
-spec fn Pruned.is_copy_of(self, counts: Counts<Symbol>) -> Bool {
-  @max_context == counts.max_context and trie.keeps_true_counts(counts.windows, @windows)
-}
-
-// Tries that hold the same sequences have the same counts and evidence, however they came to hold
-// them. So a removal undoes an add, whatever happened in between, and a merge is as good as adding.
-pub proof fn history_is_forgotten<Symbol: Key + Owned + Copy>(
-  a: Counts<Symbol>,
-  b: Counts<Symbol>,
-  context: [Symbol],
-  symbol: Symbol,
-) {
-  require a.max_context == b.max_context
-  require every sequence: List<Symbol> { a.times_held(sequence) == b.times_held(sequence) }
-  claim a.count(context, symbol) == b.count(context, symbol)
-  claim a.windows.going_past(context) == b.windows.going_past(context)
-
-  permutation_of_equal_maps(a.sequences, b.sequences)
-}
-
-// Two tries are == just when they have the same max_context and hold the same sequences. So one
-// that had a sequence removed is == to one that never had it.
-pub proof fn equal_if_they_hold_the_same<Symbol: Key + Owned + Copy>(
-  a: Counts<Symbol>,
-  b: Counts<Symbol>,
-) {
-  claim (a == b)
-    == (a.max_context == b.max_context
-      and every sequence: List<Symbol> { a.times_held(sequence) == b.times_held(sequence) })
-
-  if a.max_context == b.max_context
-      and every sequence: List<Symbol> { a.times_held(sequence) == b.times_held(sequence) } {
-    permutation_of_equal_maps(a.sequences, b.sequences)
-    windows_are_shallow(a)
-    windows_are_shallow(b)
-    trie.same_numbers_are_equal(a.windows, b.windows, 0)
-  }
-}
-
-// Equal tries are saved as the same bytes, so a removed sequence leaves no trace in them.
-pub proof fn equal_tries_are_saved_alike<Symbol: Key + Owned + Copy + Bytes<Anywhere>>(
-  a: Counts<Symbol>,
-  b: Counts<Symbol>,
-  saved_a: [u8],
-  saved_b: [u8],
-) {
-  require a == b, a.is_saved_as(saved_a), b.is_saved_as(saved_b)
-  claim saved_a == saved_b
-
-  saving.spelling_is_unique(saved_a, saved_b, a.max_context, a.sequences, b.sequences)
-}
-
-// entry_count is the size of a list that has each context and symbol with a count once, and nothing
-// else.
-pub proof fn each_entry_counts_once<Symbol: Key + Owned + Copy>(
-  counts: Counts<Symbol>,
-  context: [Symbol],
-  symbol: Symbol,
-) {
-  spec entries = counts.windows.prefixes()
-  claim counts.entry_count() == entries.size and every entry in entries { entry.symbols.size > 0 }
-  claim entries.count(entry => entry.symbols == context + [symbol])
-    == Int(counts.count(context, symbol) > 0)
-
-  trie.a_prefix_for_each_node(counts.windows, counts.windows.children.size)
-  trie.each_is_listed_once(counts.windows, context, symbol)
-}
-
-// The same goes for a pruned copy.
-pub proof fn each_kept_entry_counts_once<Symbol: Key + Owned + Copy>(
-  small: Pruned<Symbol>,
-  context: [Symbol],
-  symbol: Symbol,
-) {
-  spec entries = small.windows.prefixes()
-  claim small.entry_count() == entries.size and every entry in entries { entry.symbols.size > 0 }
-  claim entries.count(entry => entry.symbols == context + [symbol])
-    == Int(small.count(context, symbol) > 0)
-
-  trie.a_prefix_for_each_node(small.windows, small.windows.children.size)
-  trie.each_is_listed_once(small.windows, context, symbol)
-}
-
-// A longer context never has a higher count for a symbol than its shorter ending does.
-pub proof fn longer_is_never_higher<Symbol: Key + Owned + Copy>(
-  counts: Counts<Symbol>,
-  context: [Symbol],
-  dropped: Size,
-  symbol: Symbol,
-) {
-  require dropped <= context.size
-  claim counts.count(context, symbol) <= counts.count(context[dropped..], symbol)
-
-  meaning.ending_totals_more(counts.sequences, context, dropped, symbol)
-}
-
-// A pruned copy's counts are true or else 0, and a longer context's is never the higher there
-// either.
-pub proof fn pruning_is_faithful<Symbol: Key + Owned + Copy>(
-  counts: Counts<Symbol>,
-  small: Pruned<Symbol>,
-  context: [Symbol],
-  dropped: Size,
-  symbol: Symbol,
-) {
-  require small.is_copy_of(counts), dropped <= context.size
-  claim small.count(context, symbol) == counts.count(context, symbol)
-    or small.count(context, symbol) == 0
-  claim small.count(context, symbol) <= small.count(context[dropped..], symbol)
-}
-
-// A pruned copy's lookup uses the longest ending that has enough evidence in the whole trie and a
-// follower left in the copy. It gives that evidence, and the copy's counts.
-pub proof fn pruned_lookup_is_faithful<Symbol: Key + Owned + Copy>(
-  counts: Counts<Symbol>,
-  small: Pruned<Symbol>,
-  history: [Symbol],
-  min_evidence: Int,
-  size: Size,
-  symbol: Symbol,
-) {
-  require small.is_copy_of(counts), size <= min(counts.max_context, history.size)
-  claim if small.lookup(history, min_evidence) is some(next) {
-    next.context_size <= min(counts.max_context, history.size)
-      and next.evidence() == total_evidence(counts.sequences, ending(history, next.context_size))
-      and next.evidence() >= min_evidence
-      and next.count(symbol) == small.count(ending(history, next.context_size), symbol)
-      and any follower: Symbol { next.count(follower) > 0 }
-  }
-
-  claim if small.count(ending(history, size), symbol) > 0
-      and total_evidence(counts.sequences, ending(history, size)) >= min_evidence {
-    small.lookup(history, min_evidence) is some(next) and next.context_size >= size
-  }
-
-  context = history[history.size - size..]
-  if small.count(ending(history, size), symbol) > 0 {
-    prove small.windows.going_past(context)
-      == total_evidence(counts.sequences, ending(history, size))
-    prove if small.windows.going_past(context) >= min_evidence {
-      prediction.is_usable(small.windows, context, min_evidence)
-    }
-  }
 }
