@@ -1,4 +1,6 @@
-// This file is only here for its proofs, and the package's users can't import it.
+// The promises that take ordinary code to state, because they make calls which edit or fail, or
+// because they need a known symbol type. This file is only here for its proofs, and the package's
+// users can't import it. A promise that they should be able to cite goes in promises.stet.
 
 import ./context_counts { Counts, Follower, Prediction, Pruned }
 import ./envelope
@@ -55,10 +57,10 @@ pub fn a_first_minimum_of_one_keeps_every_symbol(
   counts.pruned_to_minimums(minimums).count([], symbol) == counts.count([], symbol)
 }
 
-// Even if the minimums fall, a copy never has more after a context than after its ending.
-pub fn no_minimums_put_a_context_above_its_ending(
-  counts: Counts<Text>,
-  minimums: [Int],
+// `pruning_is_faithful` needs the trie that a copy came from. This needs none, so it's about any
+// copy, even one that was loaded, or pruned to minimums that fall.
+pub fn no_copy_puts_a_context_above_its_ending(
+  small: Pruned<Text>,
   context: [Text],
   dropped: Size,
   symbol: Text,
@@ -66,7 +68,6 @@ pub fn no_minimums_put_a_context_above_its_ending(
   require dropped <= context.size
   claim result
 
-  small = counts.pruned_to_minimums(minimums)
   small.count(context, symbol) <= small.count(context[dropped..], symbol)
 }
 
@@ -88,8 +89,6 @@ pub fn equal_tries_give_identical_bytes(counts: Counts<Text>, twin: Counts<Text>
   saved == saved_twin
 }
 
-// This also has a copy's saving and loading proved not to panic, which can only be done for a known
-// symbol type, since a type may bring its own reader.
 pub fn a_copy_with_a_changed_byte_is_damaged(small: Pruned<Text>, at: Size, byte: u8) -> Bool {
   claim if succeeds { result }
 
@@ -99,4 +98,15 @@ pub fn a_copy_with_a_changed_byte_is_damaged(small: Pruned<Text>, at: Size, byte
   saved[at] = byte
   _ = Pruned<Text>.from_bytes(saved) catch e { return e == :damaged }
   false
+}
+
+// This can only be proved for a known symbol type, since a type may bring its own reader.
+pub fn saving_or_loading_a_copy_never_panics(
+  small: Pruned<Text>,
+  saved: [u8],
+  max_context: Size,
+) -> (List<u8>, Pruned<Text>) {
+  claim never panics except ["deep recursion"]
+
+  (small.to_bytes(), Pruned<Text>.from_bytes(saved, max_context))
 }
