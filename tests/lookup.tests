@@ -1,5 +1,5 @@
 import ./helpers { answer_of, of_lines, of_model, sessions, words }
-import ./model { MaxContext, Model, Screen, Sequences, all_contexts }
+import ./model { MaxContext, MinEvidence, Model, Screen, Sequences, all_contexts }
 
 test "a lookup falls back until it has enough evidence" {
   counts = of_lines(2, ["a b c", "x b d", "y b d"])
@@ -37,8 +37,6 @@ test "the minimum evidence can be any Int" {
     == Map.of_pairs([("test", 3), ("commit", 2), ("pull", 2), ("deploy", 1), ("edit", 1)])
   expect counts.lookup(words("pull test"), each(10, Int.max_value())) is none
 }
-
-type MinEvidence = Int where 0 <= it <= 6
 
 test "lookups agree with the model" (
   max_context: MaxContext,

@@ -140,18 +140,8 @@ test "any minimums give the model's entries and answers, in a copy that loads as
 
   min_evidence = each(1, 3)
   for history in all_contexts(max_context + 1) {
-    var expected: Answer? = none
-    for context_size in 0..=history.size {
-      context = history.last_items(context_size)
-      evidence = Screen.all.sum(screen => model.count(context, screen))
-      kept = entries.filter(entry => entry.context == context)
-      if evidence >= min_evidence and not kept.is_empty() {
-        followers = Map.of(kept, entry => (entry.symbol, entry.count))
-        expected = Answer { context_size, evidence, followers }
-      }
-    }
-
-    expect answer_of(small.lookup(history, min_evidence)) == expected
+    expect answer_of(small.lookup(history, min_evidence))
+      == model.lookup_in_copy(entries, history, min_evidence)
   }
 }
 

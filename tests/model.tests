@@ -8,6 +8,8 @@ pub type Screen = home | search | cart
 pub type Sequence = List<Screen> where it.size <= 8
 pub type Sequences = List<Sequence> where it.size <= 8
 pub type MaxContext = Int where 0 <= it <= 3
+pub type MinEvidence = Int where 0 <= it <= 6
+pub type Budget = Int where 0 <= it <= 30
 
 pub Screen is Bytes
 
@@ -92,6 +94,21 @@ pub fn Model.entries_kept(self, minimums: [Int]) -> List<Entry> {
   }
 
   kept
+}
+
+// What a copy that kept just these entries answers. Its evidence includes the dropped ones.
+pub fn Model.lookup_in_copy(self, kept: [Entry], history: [Screen], min_evidence: Int) -> Answer? {
+  for start in 0..=history.size {
+    context = history[start..]
+    followers =
+      Map.of(kept.filter(entry => entry.context == context), entry => (entry.symbol, entry.count))
+    evidence = Screen.all.sum(screen => @count(context, screen))
+    if evidence >= min_evidence and not followers.is_empty() {
+      return Answer { context_size: context.size, evidence, followers }
+    }
+  }
+
+  none
 }
 
 // Every list of up to max_size screens, shortest first.

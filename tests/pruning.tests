@@ -1,6 +1,6 @@
 import context_counts { Counts, Pruned }
 import ./helpers { answer_of, numbers, of_lines, of_model, of_model_as_numbers, sessions, words }
-import ./model { Answer, MaxContext, Model, Screen, Sequences, all_contexts }
+import ./model { Budget, MaxContext, MinEvidence, Model, Screen, Sequences, all_contexts }
 
 test "a pruned copy keeps the commonest entries, and the evidence of those it drops" {
   small = of_lines(1, ["a b", "a b", "a c"]).pruned(3)
@@ -56,38 +56,24 @@ test "later changes don't reach a pruned copy" {
   expect small.count(words("a"), "b") == 1 and counts.count(words("a"), "b") == 0
 }
 
-test "every budget is filled with the model's first entries" (
+test "every budget is filled with the model's first entries, by a key or by the symbols' order" (
   max_context: MaxContext,
   sequences: Sequences,
 ) {
   model = Model { max_context, sequences }
-  counts = of_model(model)
+  (of_screens, of_numbers) = (of_model(model), of_model_as_numbers(model))
   entries = model.ranked_entries()
-  expect counts.entry_count() == entries.size
+  expect of_screens.entry_count() == entries.size
   for budget in 0..=entries.size + 1 {
-    small = counts.pruned_by(budget, screen => Int(screen))
-    expect small.entry_count() == min(budget, entries.size)
+    by_key = of_screens.pruned_by(budget, screen => Int(screen))
+    by_order = of_numbers.pruned(budget)
+    expect by_key.entry_count() == min(budget, entries.size)
+    expect by_order.entry_count() == min(budget, entries.size)
     for rank, entry in entries {
-      count = small.count(entry.context, entry.symbol)
-      expect count == if rank < budget { entry.count } else { 0 }
-      expect entry.context.is_empty() or count <= small.count(entry.context[1..], entry.symbol)
-    }
-  }
-}
-
-test "with no key, every budget is filled with the model's first entries" (
-  max_context: MaxContext,
-  sequences: Sequences,
-) {
-  model = Model { max_context, sequences }
-  counts = of_model_as_numbers(model)
-  entries = model.ranked_entries()
-  for budget in 0..=entries.size + 1 {
-    small = counts.pruned(budget)
-    expect small.entry_count() == min(budget, entries.size)
-    for rank, entry in entries {
-      expect small.count(numbers(entry.context), Int(entry.symbol))
-        == if rank < budget { entry.count } else { 0 }
+      count = if rank < budget { entry.count } else { 0 }
+      expect by_key.count(entry.context, entry.symbol) == count
+      expect by_order.count(numbers(entry.context), Int(entry.symbol)) == count
+      expect entry.context.is_empty() or count <= by_key.count(entry.context[1..], entry.symbol)
     }
   }
 }
@@ -128,9 +114,6 @@ test "a key that's the same for every symbol still fills the budget with the com
   }
 }
 
-type Budget = Int where 0 <= it <= 30
-type MinEvidence = Int where 0 <= it <= 4
-
 test "a pruned lookup uses the longest ending that has evidence and a follower left" (
   max_context: MaxContext,
   sequences: Sequences,
@@ -138,20 +121,10 @@ test "a pruned lookup uses the longest ending that has evidence and a follower l
   min_evidence: MinEvidence,
 ) {
   model = Model { max_context, sequences }
-  entries = model.ranked_entries()
+  kept = copy model.ranked_entries().first_items(budget)
   small = of_model(model).pruned_by(budget, screen => Int(screen))
   for history in all_contexts(max_context + 1) {
-    var expected: Answer? = none
-    for context_size in 0..=history.size {
-      context = history.last_items(context_size)
-      evidence = entries.filter(entry => entry.context == context).sum(entry => entry.count)
-      kept = entries.first_items(budget).filter(entry => entry.context == context)
-      if evidence >= min_evidence and not kept.is_empty() {
-        followers = Map.of(kept, entry => (entry.symbol, entry.count))
-        expected = Answer { context_size, evidence, followers }
-      }
-    }
-
-    expect answer_of(small.lookup(history, min_evidence)) == expected
+    expect answer_of(small.lookup(history, min_evidence))
+      == model.lookup_in_copy(kept, history, min_evidence)
   }
 }

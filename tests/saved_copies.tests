@@ -1,6 +1,6 @@
 import codec
 import context_counts { Counts, Pruned }
-import ./forging { body_of, for_each_damaged, forge, forge_copy, forge_trie }
+import ./forging_helpers { body_of, for_each_damaged, forge, forge_copy, forge_trie }
 import ./helpers { answer_of, of_lines, of_model, sessions, words }
 import ./model { MaxContext, Model, Screen, Sequences, all_contexts }
 

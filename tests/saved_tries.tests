@@ -1,7 +1,7 @@
 import bytes
 import codec
 import context_counts { Counts, NotAdded, Overflow }
-import ./forging { body_of, for_each_damaged, forge, forge_trie }
+import ./forging_helpers { body_of, for_each_damaged, forge, forge_trie }
 import ./helpers { expect_same_counts, of_lines, of_model, sessions, words }
 import ./model { MaxContext, Model, Screen, Sequences }
 

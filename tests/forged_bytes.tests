@@ -1,11 +1,9 @@
 // Changes real bytes and mends their checksum. Whatever still loads has to keep the rules.
 
 import context_counts { Counts, Pruned }
-import ./forging { body_of, forge }
+import ./forging_helpers { body_of, forge }
 import ./helpers { of_model }
-import ./model { MaxContext, Model, Screen, Sequences, all_contexts }
-
-type Budget = Int where 0 <= it <= 20
+import ./model { Budget, MaxContext, Model, Screen, Sequences, all_contexts }
 
 // Small steps keep a number a number, so many of these get as far as the checks on the counts.
 fn nearby_bodies(saved: [u8]) -> List<List<u8>> {
