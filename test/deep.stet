@@ -2,12 +2,9 @@
 // and running out of stack is a panic that the proofs leave out.
 
 import context_counts { Counts, Pruned }
+import ./support/checks { check }
 
 const depth = 10_000
-
-fn check(holds: Bool, what: Str) {
-  if not holds { panic("expected that {what}") }
-}
 
 fn main() {
   // One repeated symbol makes a trie that's as deep as the sequence, with one node at each level.

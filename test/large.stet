@@ -2,6 +2,7 @@
 
 import context_counts { Counts, Pruned }
 import random
+import ./support/checks { check }
 
 const sentence_count = 50_000
 const sentence_size = 20
@@ -20,10 +21,6 @@ fn trained(corpus: [List<Text>]) -> Counts<Text> {
   var counts = Counts<Text>.new(max_context)
   for sentence in corpus { counts.add(sentence) }
   counts
-}
-
-fn check(holds: Bool, what: Str) {
-  if not holds { panic("expected that {what}") }
 }
 
 fn lap(edit start: MonotonicTime, what: Str) {

@@ -3,31 +3,29 @@
 
 import bytes
 import context_counts { Counts }
-import crc
+import ./support/checks { check }
+import ./support/forged_envelope { forge }
 
 const million = 1_000_000
 
-fn check(what: Str, holds: fn() -> Bool) {
+fn check_within_a_second(what: Str, holds: fn() -> Bool) {
   start = Clock.monotonic()
-  if not holds() { panic("expected that {what}") }
+  check(holds(), what)
   taken = Clock.monotonic() - start
   Console.print("{what}: {taken}")
-  if taken > 1s { panic("that was too slow") }
+  check(taken <= 1s, "it takes at most a second")
 }
 
 // One sequence of a million symbols, at that context length. No real trie could count it.
 fn forged_trie(max_context: u64) -> List<u8> {
   rows: List<(List<u8>, Int)> = [(bytes.encode(List.filled_by(million, at => Text("w{at}"))), 1)]
-  contents = concat(["T", max_context.le_bytes(), bytes.encode(rows)])
-  var forged = concat(["CtxC", u32(1).le_bytes(), u64(contents.size).le_bytes(), contents])
-  forged.put_le32(crc.crc32(0, forged))
-  forged
+  forge('T', max_context, bytes.encode(rows))
 }
 
 fn main() {
-  if Counts<Text>.from_bytes(forged_trie(0)).symbol_count() != million { panic("a bad forgery") }
+  check(Counts<Text>.from_bytes(forged_trie(0)).symbol_count() == million, "the forgery is sound")
   forged = forged_trie(million)
-  check("a context of a million is refused", () => {
+  check_within_a_second("a context of a million is refused", () => {
     _ = Counts<Text>.from_bytes(forged, max_context: 8) catch e { return e == :context_too_long }
     false
   })
@@ -37,7 +35,7 @@ fn main() {
 
   // allow(repeated-copy): each merge is meant to be with a copy of the trie.
   for _ in 0..62 { counts.merge(counts) }
-  check("2^62 repeats are saved and loaded", () => {
+  check_within_a_second("2^62 repeats are saved and loaded", () => {
     loaded = Counts<Text>.from_bytes(counts.to_bytes()) catch e { panic("{e}") }
     loaded.times_held(["a"]) == 1 << 62
   })

@@ -2,6 +2,7 @@
 // Times are compared with that of one walk, so the machine's speed doesn't matter.
 
 import context_counts { Counts }
+import ./support/checks { check, time_of }
 
 const depth = 10_000
 
@@ -9,26 +10,12 @@ const depth = 10_000
 // long.
 const max_walks = 200
 
-// The shortest of several runs, since a busy machine only ever adds time.
-fn time_of(run: fn()) -> Duration {
-  var shortest = 1h
-  for _ in 0..9 {
-    start = Clock.monotonic()
-    run()
-    shortest = min(shortest, Clock.monotonic() - start)
-  }
-
-  shortest
-}
-
 // Panics unless a lookup falls back to the given size, and does so quickly.
-fn check(what: Str, size: Int, walk: Duration, lookup: fn() -> Int?) {
-  taken = time_of(() => {
-    if lookup() != size { panic("a lookup used the wrong ending") }
-  })
+fn check_fallback(what: Str, size: Int, walk: Duration, lookup: fn() -> Int?) {
+  taken = time_of(() => check(lookup() == size, "a lookup uses the right ending"))
 
   Console.print("{what}, down to {size}: {taken}, where a walk takes {walk}")
-  if taken > walk * max_walks { panic("a lookup was too slow") }
+  check(taken <= walk * max_walks, "a lookup takes few walks")
 }
 
 fn main() {
@@ -36,19 +23,22 @@ fn main() {
   sequence = List.filled(depth + 1, 7)
   var counts = Counts<Int>.new(depth)
   counts.add(sequence)
-  walk = time_of(() => {
-    if counts.count(sequence[..depth], 7) != 1 { panic("the walk didn't get to the end") }
-  })
+  walk = time_of(() => check(counts.count(sequence[..depth], 7) == 1, "the walk gets to the end"))
 
   // Each reason for falling back, to an ending that's empty, short, middling or nearly whole.
   for size in [0, 1, depth / 3, depth / 2, depth - 1_000, depth - 1] {
     history = List.filled_by(depth + 1 + size, at => if at == depth { 8 } else { 7 })
-    check("an unseen symbol", size, walk, () => counts.lookup(history)?.context_size)
+    check_fallback("an unseen symbol", size, walk, () => counts.lookup(history)?.context_size)
 
     evidence = depth + 1 - size
-    check("thin evidence", size, walk, () => counts.lookup(sequence, evidence)?.context_size)
+    check_fallback(
+      "thin evidence",
+      size,
+      walk,
+      () => counts.lookup(sequence, evidence)?.context_size,
+    )
 
     small = counts.pruned(size + 1)
-    check("dropped followers", size, walk, () => small.lookup(sequence)?.context_size)
+    check_fallback("dropped followers", size, walk, () => small.lookup(sequence)?.context_size)
   }
 }

@@ -4,6 +4,7 @@
 import context_counts { Counts, Overflow }
 import random
 import tasks
+import ./support/checks { check }
 
 type Suggester { counts: Counts<Text> }
 
@@ -27,7 +28,7 @@ fn main() {
 
     taken = Clock.monotonic() - start
     Console.print("a thousand adds: {taken}")
-    if Suggestions.times_held(session) != 1_000 { panic("an add was lost") }
-    if taken >= 1s { panic("that was too slow") }
+    check(Suggestions.times_held(session) == 1_000, "no add is lost")
+    check(taken < 1s, "they take less than a second")
   }
 }

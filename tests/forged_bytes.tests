@@ -1,7 +1,7 @@
 // Changes real bytes and mends their checksum. Whatever still loads has to keep the rules.
 
 import context_counts { Counts, Pruned }
-import ./forging_helpers { body_of, forge }
+import /test/support/forged_envelope { body_of, forge }
 import ./helpers { of_model }
 import ./model { Budget, MaxContext, Model, Screen, Sequences, all_contexts }
 

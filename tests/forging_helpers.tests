@@ -1,24 +1,9 @@
-// Makes bytes that look intact, whatever they hold. It's written from FORMAT.md, and calls none of
-// the real code.
+// Forges tries and copies from their rows, and damages real bytes. It's written from FORMAT.md, and
+// calls none of the real code.
 
 import bytes
-import crc
 import ./helpers { words }
-
-pub fn forge(kind: u8, max_context: u64, body: [u8], version: u32 = 1) -> List<u8> {
-  var forged = concat([
-    "CtxC",
-    version.le_bytes(),
-    u64(9 + body.size).le_bytes(),
-    [kind],
-    max_context.le_bytes(),
-    body,
-  ])
-  forged.put_le32(crc.crc32(0, forged))
-  forged
-}
-
-pub fn body_of(saved: [u8]) -> [u8] { saved[25..saved.size - 4] }
+import /test/support/forged_envelope { forge }
 
 // Each row has a line of words, and how many times it's held.
 pub fn forge_trie(max_context: u64, rows: [(Str, Int)]) -> List<u8> {
