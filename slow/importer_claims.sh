@@ -4,17 +4,13 @@
 # Run it from the package's folder after changing a proof. It takes a few minutes.
 set -eu
 
-package=$PWD
-scratch=$(mktemp -d)
-trap 'rm -rf "$scratch"' EXIT
+. test/support/importer.sh
 status=0
 
 # Proves the program on standard input. The argument is a name for the case.
 prove() {
-  stet new "$scratch/$1" tool empty >/dev/null </dev/null
-  cd "$scratch/$1"
+  new_importer "$1"
   cat >src/main.stet
-  stet add "$package" local/context_counts >/dev/null 2>&1
   stet check --fix >/dev/null 2>&1
   stet prove --thorough >proved.txt 2>&1 || status=1
   echo "$1: $(tail -n 1 proved.txt)"

@@ -4,15 +4,12 @@
 # Run it from the package's folder after changing a proof. It takes about ten minutes.
 set -eu
 
-package=$PWD
-scratch=$(mktemp -d)
-trap 'rm -rf "$scratch"' EXIT
+. test/support/importer.sh
 status=0
 
 # The arguments are a name for the program, a line for its top, and one for its function's.
 release() {
-  stet new "$scratch/$1" tool empty >/dev/null
-  cd "$scratch/$1"
+  new_importer "$1"
   cat >src/main.stet <<STET
 $2
 
@@ -45,7 +42,6 @@ fn main() {
   use_all(edit counts, [$symbol, $symbol], edit pending)
 }
 STET
-  stet add "$package" local/context_counts >/dev/null 2>&1
   stet check --fix >/dev/null 2>&1
   stet accept >/dev/null 2>&1
   stet release >release.txt 2>&1 && test "$(out/main)" = "1 2 2 0" || status=1

@@ -3,13 +3,8 @@
 # what goes wrong there, since a release deals with generic code afresh for the program's types.
 set -eu
 
-package=$PWD
-scratch=$(mktemp -d)
-trap 'rm -rf "$scratch"' EXIT
-cd "$scratch"
-stet new app tool empty >/dev/null
-cd app
-stet add "$package" local/context_counts >/dev/null
+. test/support/importer.sh
+new_importer app
 
 release_and_run() {
   stet check --fix >/dev/null

@@ -3,13 +3,8 @@
 # package's claims again there. slow/unrelated_claims.sh tries more such programs.
 set -eu
 
-package=$PWD
-scratch=$(mktemp -d)
-trap 'rm -rf "$scratch"' EXIT
-cd "$scratch"
-stet new app tool empty >/dev/null
-cd app
-stet add "$package" local/context_counts >/dev/null
+. test/support/importer.sh
+new_importer app
 
 cat >src/main.stet <<'STET'
 import local/context_counts { Counts, Pruned }
