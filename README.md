@@ -1,7 +1,16 @@
 # context_counts
-A Stet package that counts which symbol follows each recent context, for suggesting the next word, command or screen. You add and remove whole sequences, and a lookup answers from the longest ending of your history that has enough evidence.
+This Stet package suggests the next word, command or screen, by counting which symbol has followed each recent context. You add whole sequences to a trie, and can remove any of them later as if it had never been added. A lookup answers from the longest ending of your history that has enough evidence. You can also merge tries, save them, and prune them to small read-only copies.
 
-Add it to your program with `stet add PATH/TO/THIS/FOLDER local/context_counts`, and then:
+## Try it
+Make a program, and add the package to it:
+
+```sh
+stet new app tool empty
+cd app
+stet add PATH/TO/THIS/FOLDER local/context_counts
+```
+
+Put this in src/main.stet, and run it with `stet run`:
 
 ```stet
 import local/context_counts { Counts }
@@ -23,7 +32,24 @@ fn main() {
 }
 ```
 
-That prints `commit: 2 of 3` and `deploy: 1 of 3`. demo/main.stet also merges and prunes. Build and run it with `stet run demo/main.stet`.
+That prints `commit: 2 of 3` and `deploy: 1 of 3`. To see merging and pruning too, run `stet run demo/main.stet` in this package's folder.
+
+## What's proved, and what's only tested
+These are proved, for Int or Text symbols:
+- Every count is the number of times that the symbol followed the context in the sequences that are held. A longer context never has a higher count than its ending.
+- Removing a sequence exactly undoes adding it, and removing one that isn't held is refused. Merging is the same as adding the other trie's sequences.
+- A trie's lookup uses the longest ending that has enough evidence, and its best followers are the commonest.
+- Pruning keeps only true counts, and keeps the entries that the budget or the minimums call for.
+- A saved trie loads as an equal one. Saved bytes that are cut short, added to or changed in one byte are refused.
+- No call panics, unless it runs out of memory or stack, you give a context length below 0 or above 2^56, or your own code panics.
+
+These are only tested:
+- The package works with other kinds of symbol, such as records and variants.
+- A saved pruned copy loads as an equal one, and a trie still loads after its symbol type changes.
+- A program that imports the package can be released.
+- Calls work on a million words and on deep contexts, and a few of them are timed.
+
+[The proofs and tests in detail](#the-proofs-and-tests-in-detail) gives the exact terms, and says where the proofs stop.
 
 ## Calls
 A symbol can be anything that can be a Map's key and can be copied, such as a Text, an integer, a record or a variant. It can't be a float, or a borrow such as a Str.
@@ -56,7 +82,7 @@ A symbol can be anything that can be a Map's key and can be copied, such as a Te
 
 A Prediction borrows its trie, so keep the result of `followers` or `best` if you need it after a change.
 
-`best` and `pruned` settle ties by the symbols' order, so a removed sequence leaves no trace in them. A variant has no order, so give a key in its place, as in `best_by(3, screen => screen.name)` or `pruned_by(1000, screen => screen.name)`. Give each symbol a different key, or a removed sequence can affect which of two tied symbols you get.
+`best` and `pruned` settle ties by the symbols' order, so a removed sequence leaves no trace in them. Among entries with the same count, `pruned` keeps the shorter context first, and then the smaller symbols, compared from the oldest. A variant has no order, so give a key in its place, as in `best_by(3, screen => screen.name)` or `pruned_by(1000, screen => screen.name)`. Give each symbol a different key, or a removed sequence can affect which of two tied symbols you get.
 
 A `Pruned` has `lookup`, `count`, `entry_count`, `to_bytes` and `from_bytes`. Its evidence still includes the followers that were dropped, and a lookup falls back from a context that has none left.
 
@@ -69,6 +95,8 @@ The first minimum is for entries after the empty context, the second for those a
 
 ## Saving and loading
 Text and integers can be saved as they are. Give a record or a variant of your own a line for `Bytes`, and run `stet accept` before you release. A program that never saves or loads needs neither.
+
+This example saves a trie in screens.bin, loads it, and forgets what it holds. Put it in src/main.stet:
 
 ```stet
 import bytes { Bytes }
@@ -96,6 +124,15 @@ fn main() {
   io.save("screens.bin", loaded.to_bytes())
 }
 ```
+
+**It won't build until your package.stet allows that file.** The first of these commands adds the line `may edit screens.bin` there, and the second runs the program:
+
+```sh
+stet needs --fix
+stet run
+```
+
+It prints nothing, and leaves screens.bin with a trie of context length 2 that holds no sequences.
 
 What you load equals what you saved, and has its context length. `max_context` is only the greatest that you accept. If you leave it out there's no limit, so give one for bytes that you don't trust: they could otherwise use up your memory or your stack. A trie of just 16 KB has taken 3 GB to load.
 
@@ -174,7 +211,19 @@ Calls recurse as deep as the longest context that's held, and so does `==`. Noth
 
 The last two are tested in node, and a browser may have less stack. A deeply nested symbol can use up the stack too, at any context length.
 
-## What's proved
+## When your release proves this package again
+Stet proves some of this package's claims again, for your symbols, in two cases:
+- Your program has any claim, even one that has nothing to do with this package.
+- It says `must only panic explicitly`, and has a guard that takes a full proof. That's one which `stet check` doesn't settle, as when the reason is inside a function that you call.
+
+The package can't prevent that. The first such release takes from several seconds to a few minutes, and Stet keeps the proofs for later ones. It's slowest if a key could panic or builds a Text.
+
+If you claim nothing about this package, those proofs shouldn't stop your release, whatever your key is. **The one known exception is a symbol type that has just one value,** such as `()`.
+
+If a claim of yours does rely on them, that search can fail. The order of ties isn't proved for a key that interpolates, as `s => "{s}"` does, so put such a key in a named function.
+
+## The proofs and tests in detail
+### What's proved
 **Counting**
 - A count is the number of places, inside the sequences that are held, where the symbol comes right after the context. So no context runs across two sequences. A context that's longer than `max_context` has no counts.
 - A longer context never has a higher count for a symbol than any of its endings does, in a trie or in a pruned copy.
@@ -216,25 +265,14 @@ The last two are tested in node, and a browser may have less stack. A deeply nes
 - They say nothing about a call that panics in one of the ways above.
 - They assume that Stet's standard library keeps its own claims.
 
-### When your release proves them again
-Stet proves some of these claims again, for your symbols, in two cases:
-- Your program has any claim, even one that has nothing to do with this package.
-- It says `must only panic explicitly`, and has a guard that takes a full proof. That's one which `stet check` doesn't settle, as when the reason is inside a function that you call.
-
-The package can't prevent that. The first such release takes from several seconds to a few minutes, and Stet keeps the proofs for later ones. It's slowest if a key could panic or builds a Text.
-
-If you claim nothing about this package, those proofs shouldn't stop your release, whatever your key is. **The one known exception is a symbol type that has just one value,** such as `()`.
-
-If a claim of yours does rely on them, that search can fail. The order of ties isn't proved for a key that interpolates, as `s => "{s}"` does, so put such a key in a named function.
-
 ### What's only tested
-- Variants as symbols, against a plain model.
-- That a program which imports the package can be released, with five kinds of symbol, whether or not it saves them, in test/release.sh.
-- That an unrelated claim doesn't stop that, in test/unrelated_claim.sh. slow/unrelated_claims.sh tries six kinds of symbol and key, with such a claim and with the `must` line, and slow/importer_claims.sh tries claims that are about this package.
-- That two copies from the same budget or minimums are `==` if their tries are, and that later changes to a trie don't reach a copy.
-- That a saved copy loads as an equal one, that equal copies give identical bytes, and that dropped symbols leave no trace in them.
-- That saving succeeds unless a symbol is unwritable, and that the bytes are as FORMAT.md says.
-- That a trie loads as its sequences now read, after its symbols gain or drop a field.
-- Which refusal intact or forged bytes get.
-- The failures' messages, and running at full size: a million words in test/large.stet, and a deep context in test/deep.stet and test/browser_depth.sh.
-- That falling back is quick, in test/lookup_time.stet, that pruning a deep trie to minimums is, in test/pruning_time.stet, that adding to a shared trie is, in test/sharing_time.stet, and that loading many repeats or refusing a long context is, in test/load_time.stet. No test checks any other speed, or the memory.
+- Variants are tested as symbols, against a plain model.
+- test/release.sh releases a program that imports the package, with five kinds of symbol, whether or not it saves them. test/readme.sh runs each example on this page.
+- test/unrelated_claim.sh checks that an unrelated claim doesn't stop a release. slow/unrelated_claims.sh tries six kinds of symbol and key, with such a claim and with the `must` line, and slow/importer_claims.sh tries claims that are about this package.
+- Two copies from the same budget or minimums are `==` if their tries are, and later changes to a trie don't reach a copy.
+- A saved copy loads as an equal one, equal copies give identical bytes, and dropped symbols leave no trace in them.
+- Saving succeeds unless a symbol is unwritable, and the bytes are as FORMAT.md says.
+- A trie loads as its sequences now read, after its symbols gain or drop a field.
+- Intact or forged bytes get the right refusal, and each failure has the right message.
+- Calls work at full size, on a million words in test/large.stet, and on a deep context in test/deep.stet and test/browser_depth.sh.
+- Falling back is quick (test/lookup_time.stet), and so are pruning a deep trie to minimums (test/pruning_time.stet), adding to a shared trie (test/sharing_time.stet), and loading many repeats or refusing a long context (test/load_time.stet). No test checks any other speed, or the memory.

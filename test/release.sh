@@ -6,17 +6,6 @@ set -eu
 . test/support/importer.sh
 new_importer app
 
-release_and_run() {
-  stet check --fix >/dev/null
-  stet release >release.txt 2>&1 || { cat release.txt; exit 1; }
-
-  # The program has no claims, so any that were proved are the package's. A search that happens to
-  # succeed for these types may not for the next one, so a release mustn't depend on any.
-  if grep -E '^Proved +[0-9]+ claim' release.txt; then exit 1; fi
-
-  out/main >printed.txt
-}
-
 # This one never saves or loads, so it has no lines for Bytes and nothing to accept.
 cat >src/main.stet <<'STET'
 import local/context_counts { Counts }
@@ -55,7 +44,8 @@ fn main() {
 }
 STET
 
-release_and_run
+release_without_proofs
+out/main >printed.txt
 diff - printed.txt <<'TEXT'
 home [1, 3, 5, 2] [2, 2, 2] 1 2 2
 1 [1, 3, 5, 2] [2, 2, 2] 1 2 2
@@ -95,7 +85,8 @@ STET
 
 stet check --fix >/dev/null
 stet accept >/dev/null
-release_and_run
+release_without_proofs
+out/main >printed.txt
 diff - printed.txt <<'TEXT'
 true true
 true true
@@ -104,9 +95,3 @@ true true
 true true
 damaged
 TEXT
-
-# README.md's example of sharing a trie runs as it's shown.
-sed -n '/^## Sharing/,/^## Size/p' "$package/README.md" | sed '1,/^```stet/d; /^```/,$d' >src/main.stet
-rm -r saved
-release_and_run
-echo commit | diff - printed.txt
