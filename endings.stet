@@ -105,6 +105,8 @@ pub proof fn endings_have_more_at_minimums<Symbol: Key + Owned + Copy>(
     }
   } by {
     trie.endings_stay(whole, minimums, context, dropped, symbol)
+
+    // The ending had more in the trie, and both kept their numbers.
     an_ending_has_more(whole, context, dropped, symbol)
   }
 }

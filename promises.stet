@@ -34,7 +34,7 @@ pub proof fn equal_if_they_hold_the_same<Symbol: Key + Owned + Copy>(
       and every sequence: List<Symbol> { a.times_held(sequence) == b.times_held(sequence) } {
     permutation_of_equal_maps(a.sequences, b.sequences)
     windows_are_shallow(a)
-    windows_are_shallow(b)
+    windows_are_shallow(b)  // The next lemma needs this of both.
     trie.same_numbers_are_equal(a.windows, b.windows, 0)
   }
 }

@@ -31,8 +31,12 @@ proof fn kept_children_fit<Symbol: Key + Owned + Copy>(
   claim kept.values().sum(child => child.ended + child.continued) <= whole.continued
 
   some_children_count_less(SpecMap.of(whole.children), kept.entry_list())
+
+  // A sum over the kept values is the same as one over their entries.
   prove kept.values().sum(child => child.ended + child.continued)
     == kept.entry_list().sum(entry => entry.value.ended + entry.value.continued)
+
+  // So is the one in the original's own claim.
   prove whole.children.values().sum(child => child.ended + child.continued)
     == whole.children.entry_list().sum(entry => entry.value.ended + entry.value.continued)
 }

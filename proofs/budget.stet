@@ -286,9 +286,7 @@ proof fn sum_by_keys<Symbol: Key + Owned + Copy>(
   if keys.last() is some(last) {
     sum_by_keys(children.without(last), keys[..keys.size - 1], share_for, share)
 
-    // The last key adds the same share to both sums.
+    // Workaround (no long search): the last key adds the same share to both sums.
     map_sum_without(children.entry_list(), last, entry => share(entry.value))
-    prove children.entry_list().sum(entry => share(entry.value))
-      == children.without(last).entry_list().sum(entry => share(entry.value)) + share_for(last)
   }
 }

@@ -146,6 +146,8 @@ proof fn rising_minimums_keep_an_entry<Symbol: Key + Owned + Copy>(
 
   if prefix.last() is some(last) {
     parent_has_more(root, prefix, symbol)
+
+    // Its ending is at least as common too, and neither of those has a higher minimum.
     endings.an_ending_has_more(root, prefix, 1, symbol)
     rising_minimums_keep_an_entry(root, minimums, prefix[1..], symbol)
     rising_minimums_keep_an_entry(root, minimums, prefix[..prefix.size - 1], last)
