@@ -1,7 +1,8 @@
 // Changes real bytes and mends their checksum. Whatever still loads has to keep the rules.
 
 import context_counts { Counts, Pruned }
-import /test/support/forged_envelope { body_of, forge }
+import /test/support/forged_envelope { forge }
+import ./forging_helpers { body_of }
 import ./helpers { of_model }
 import ./model { Budget, MaxContext, Model, Screen, Sequences, all_contexts }
 

@@ -5,6 +5,8 @@ import bytes
 import ./helpers { words }
 import /test/support/forged_envelope { forge }
 
+pub fn body_of(saved: [u8]) -> [u8] { saved[25..saved.size - 4] }
+
 // Each row has a line of words, and how many times it's held.
 pub fn forge_trie(max_context: u64, rows: [(Str, Int)]) -> List<u8> {
   forge(

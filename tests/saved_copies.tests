@@ -1,7 +1,7 @@
 import codec
 import context_counts { Counts, Pruned }
-import /test/support/forged_envelope { body_of, forge }
-import ./forging_helpers { for_each_damaged, forge_copy, forge_trie }
+import /test/support/forged_envelope { forge }
+import ./forging_helpers { body_of, for_each_damaged, forge_copy, forge_trie }
 import ./helpers { answer_of, of_lines, of_model, sessions, words }
 import ./model { MaxContext, Model, Screen, Sequences, all_contexts }
 

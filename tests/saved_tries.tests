@@ -1,8 +1,8 @@
 import bytes
 import codec
 import context_counts { Counts, NotAdded, Overflow }
-import /test/support/forged_envelope { body_of, forge }
-import ./forging_helpers { for_each_damaged, forge_trie }
+import /test/support/forged_envelope { forge }
+import ./forging_helpers { body_of, for_each_damaged, forge_trie }
 import ./helpers { expect_same_counts, of_lines, of_model, sessions, words }
 import ./model { MaxContext, Model, Screen, Sequences }
 

@@ -15,5 +15,3 @@ pub fn forge(kind: u8, max_context: u64, body: [u8], version: u32 = 1) -> List<u
   forged.put_le32(crc.crc32(0, forged))
   forged
 }
-
-pub fn body_of(saved: [u8]) -> [u8] { saved[25..saved.size - 4] }
